@@ -1,0 +1,55 @@
+// Divides time into a job's periods, and says which of them are owed.
+//
+// A job's progress is one moment, `done_until`, and not a count of periods. So it keeps its meaning
+// when the technician changes the schedule.
+
+pub type Length = Duration where it >= 1s
+
+// What a job does about several missed periods: it runs for each, or once for them all.
+pub type Missed = catch_up | run_once
+
+// The first period starts at `from`. A period is owed once it has ended.
+pub data Schedule { from: Moment, length: Length, missed: Missed }
+
+// The time that one run of a job covers. It includes `start` but not `end`.
+pub data Period { start: Moment, end: Moment }
+
+// Returns what the job's next run has to cover, or none if nothing is owed at `now`.
+pub fn Schedule.next_owed(self, done_until: Moment?, now: Moment) -> Period? {
+  claim (result is not none) == (@next_due(done_until) <= now)
+
+  // It covers nothing that's done, and nothing that's still to come.
+  claim if result is some(period) and done_until is some(done) { done <= period.start }
+  claim if result is some(period) { period.start <= period.end <= now }
+
+  // It leaves no gap, and a catch-up job takes one period at a time.
+  claim if result is some(period) { period.start == max(done_until else @from, @from) }
+  claim if result is some(period) and @missed is :catch_up { period.end - period.start <= @length }
+
+  // One run is enough for any other job.
+  claim if result is some(period) and @missed is :run_once { now - period.end < @length }
+
+  due = @next_due(done_until)
+  if now < due { return none }
+  end = match @missed {
+    :catch_up => due
+    :run_once => due + (now - due).round_down(@length)
+  }
+
+  Period { start: @resume_at(done_until), end }
+}
+
+// Returns when the oldest period that isn't done ends.
+pub fn Schedule.next_due(self, done_until: Moment?) -> Moment {
+  claim result - max(done_until else @from, @from) <= @length
+
+  @from + (@resume_at(done_until) - @from).round_down(@length) + @length
+}
+
+// Counts the periods that have ended by `now` and aren't done.
+pub fn Schedule.count_owed(self, done_until: Moment?, now: Moment) -> Int {
+  due = @next_due(done_until)
+  if now < due { 0 } else { (now - due) / @length + 1 }
+}
+
+fn Schedule.resume_at(self, done_until: Moment?) -> Moment { max(done_until else @from, @from) }
