@@ -1,0 +1,102 @@
+// Decides whether to believe the system's clock.
+//
+// Uptime can't be set, so the last trusted time plus the uptime since then gives a second clock,
+// the *counted* time. It misses only the time that the machine was off, or on with no caller to
+// note it before a shutdown.
+import json { Json }
+import time
+
+// How far the clock may be from the counted time, as after a small correction by NTP.
+pub const tolerance = 5m
+
+// How long a shutdown may seem to have lasted, and still be believed.
+pub type Allowance = Duration where it >= 0s
+
+// What the machine says at one instant.
+pub data Reading { boot_id: Text, uptime: Duration, clock: Moment }
+
+pub type Verdict = trusted | behind | ahead
+
+pub data Judgment { verdict: Verdict, clock: Moment, counted: Moment }
+
+// What callers remember about the time. It was `counted` at this `uptime` of this boot.
+pub type Anchor {
+  boot_id: Text,
+  uptime: time.Seconds,
+  counted: Moment,
+  // There has been a shutdown, whose length no trusted clock has told us yet.
+  has_unmeasured_shutdown: Bool = false,
+  // The clock has been seen ahead, and hasn't been trusted since.
+  has_jumped: Bool = false,
+}
+
+pub Anchor is Json { is_saved = true }
+
+// Trusts the clock, if it agrees with the time that a person has read from another source.
+pub fn confirm(reading: Reading, stated: Moment) -> Anchor? {
+  claim (result is not none) == ((reading.clock - stated).abs() <= 5m)
+  claim if result is some(anchor) { anchor.count_to(reading) == reading.clock }
+
+  if (reading.clock - stated).abs() > tolerance { return none }
+  Anchor { boot_id: reading.boot_id, uptime: reading.uptime, counted: reading.clock }
+}
+
+// Judges a reading, and moves the anchor up to it.
+pub fn Anchor.judge(edit self, reading: Reading, longest_shutdown: Allowance) -> Judgment {
+  claim result.clock == reading.clock
+
+  // A lead over the counted time is a jump, unless a shutdown can explain it.
+  spec lead = reading.clock - (old self).count_to(reading)
+  spec was_on = old (reading.boot_id == @boot_id and not @has_unmeasured_shutdown)
+  claim if lead > longest_shutdown + 5m { result.verdict is :ahead }
+  claim if lead > 5m and was_on { result.verdict is :ahead }
+  claim if lead < -5m { result.verdict is :behind }
+  claim if lead.abs() <= 5m { result.verdict is :trusted }
+
+  // A doubted clock never leaks into the counted time, and small steps don't add up unseen.
+  claim if was_on or result.verdict is not :trusted { @counted == (old self).count_to(reading) }
+
+  // A shutdown can't explain a jump that was seen before it.
+  if reading.boot_id != @boot_id and not @has_jumped { @has_unmeasured_shutdown = true }
+  @counted = @count_to(reading)
+  @boot_id = reading.boot_id
+  @uptime = reading.uptime
+
+  allowance = if @has_unmeasured_shutdown { longest_shutdown } else { 0s }
+  verdict = verdict_on(reading.clock - @counted, allowance)
+  match verdict {
+    :trusted => {
+      if @has_unmeasured_shutdown { @counted = reading.clock }
+      @has_unmeasured_shutdown = false
+      @has_jumped = false
+    }
+    :ahead => @has_jumped = true
+    :behind => {}
+  }
+
+  Judgment { verdict, clock: reading.clock, counted: @counted }
+}
+
+fn Anchor.count_to(self, reading: Reading) -> Moment {
+  @counted + if reading.boot_id == @boot_id { reading.uptime - @uptime } else { reading.uptime }
+}
+
+fn verdict_on(lead: Duration, allowance: Duration) -> Verdict {
+  if lead > allowance + tolerance { :ahead } else if lead < -tolerance { :behind } else { :trusted }
+}
+
+spec fn judged(start: Anchor, reading: Reading, longest: Allowance) -> (Anchor, Judgment) {
+  var anchor = start
+  judgment = anchor.judge(reading, longest)
+  (anchor, judgment)
+}
+
+// Neither waiting nor a reboot confirms a jump: it stands for as long as the clock keeps its lead.
+pub proof fn a_jump_stands(start: Anchor, first: Reading, next: Reading, longest: Allowance) {
+  claim {
+    (anchor, jump) = judged(start, first, longest)
+    (_, later) = judged(anchor, next, longest)
+    keeps_lead = next.clock - anchor.count_to(next) >= jump.clock - jump.counted
+    if jump.verdict is :ahead and keeps_lead { later.verdict is :ahead }
+  }
+}

@@ -1,0 +1,65 @@
+const day = 24h
+const start = Moment.from_seconds(1_800_000_000)
+
+// The clock was confirmed at `start`, an hour into boot "a".
+fn confirmed() -> Anchor { Anchor { boot_id: "a", uptime: 1h, counted: start } }
+
+fn Anchor.sees(edit self, boot_id: Str, uptime: Duration, since_start: Duration) -> Verdict {
+  @judge(Reading { boot_id, uptime, clock: start + since_start }, day * 3).verdict
+}
+
+test "a confirmation has to agree with the clock" {
+  reading = Reading { boot_id: "a", uptime: 1h, clock: start }
+  expect confirm(reading, start + each(-5m, 0s, 5m)) == confirmed()
+  expect confirm(reading, start + each(-301s, 301s)) is none
+}
+
+test "within a boot, the clock has to keep pace with uptime" {
+  var anchor = confirmed()
+  expect anchor.sees("a", 1h, 5m) == :trusted
+  expect anchor.sees("a", 1h, 301s) == :ahead
+  expect anchor.sees("a", 1h, -5m) == :trusted
+  expect anchor.sees("a", 1h, -301s) == :behind
+  expect anchor.sees("a", day * 400 + 1h, day * 400) == :trusted
+}
+
+test "small steps add up to a jump" {
+  var anchor = confirmed()
+  expect anchor.sees("a", 2h, 1h + 4m) == :trusted
+  expect anchor.sees("a", 3h, 2h + 8m) == :ahead
+}
+
+test "a short shutdown is believed, but explains nothing after that" {
+  var anchor = confirmed()
+  expect anchor.sees("b", 2h, day * 2) == :trusted
+  expect anchor.sees("b", 3h, day * 2 + 1h) == :trusted
+  expect anchor.sees("b", 3h, day * 2 + 2h) == :ahead
+}
+
+test "the new boot's uptime doesn't count as time switched off" {
+  var anchor = confirmed()
+  (excess, expected) = each((5m, Verdict.trusted), (301s, Verdict.ahead))
+  expect anchor.sees("b", day * 10, day * 13 + excess) == expected
+}
+
+test "neither waiting nor a reboot confirms a jump" {
+  var anchor = confirmed()
+  expect anchor.sees("a", 1h, day) == :ahead
+  expect anchor.sees("a", day * 30 + 1h, day * 31) == :ahead
+  expect anchor.sees("b", 1m, day * 31 + 2m) == :ahead
+  expect anchor.sees("c", 1m, day * -9000) == :behind
+  expect anchor.sees("d", 1m, day * 31 + 9m) == :ahead
+}
+
+test "a machine that wakes with a wild date is trusted once that's corrected" {
+  var anchor = confirmed()
+  (wild, expected) = each((day * -9000, Verdict.behind), (day * 9000, Verdict.ahead))
+  expect anchor.sees("b", 1m, wild) == expected
+  expect anchor.sees("b", 2m, day) == :trusted
+}
+
+test "uptime is counted across boots while the clock is wrong" {
+  var anchor = confirmed()
+  for boot_id in ["b", "c", "d"] { expect anchor.sees(boot_id, 2h, day * -9000) == :behind }
+  expect anchor.counted == start + 6h
+}
