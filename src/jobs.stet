@@ -1,0 +1,50 @@
+// A job, and how far it may rely on a clock that's in doubt.
+import ./schedule { Period, Schedule }
+import ./trust { Judgment }
+
+const name_characters = ascii_set_where(c => c is 'a'..='z' | 'A'..='Z' | '0'..='9' | '-' | '_')
+
+// A name is also the name of a folder, which Linux limits to 255 bytes.
+pub type Name = Text
+  where 1 <= it.size <= 255 and it.bytes.all(c => name_characters.has(c)),
+    "must be 1 to 255 letters, digits, dashes or underscores"
+
+pub data Job { name: Name, schedule: Schedule, time_limit: Duration, deletes: Bool, command: Text }
+
+pub fn Job.is_held(self, judgment: Judgment) -> Bool {
+  judgment.verdict is :ahead and @is_sensitive()
+}
+
+// Whether a wrong date could make the job do lasting harm.
+fn Job.is_sensitive(self) -> Bool { @deletes or @schedule.missed is :catch_up }
+
+// Returns the time that decides what this job owes.
+pub fn Job.now(self, judgment: Judgment) -> Moment {
+  if @is_sensitive() { return judgment.clock }
+  match judgment.verdict {
+    :trusted => judgment.clock
+    :behind => judgment.counted
+    // The jump may be real, so it earns one run. If the job followed it all the way to a wrong
+    // year, it would have nothing to do until that year really came.
+    :ahead => min(judgment.clock, judgment.counted + @schedule.length)
+  }
+}
+
+// Returns the period that the job may run for now, if there is one.
+pub fn Job.next_period(self, done_until: Moment?, judgment: Judgment) -> Period? {
+  claim if judgment.verdict is :ahead and (@deletes or @schedule.missed is :catch_up) {
+    result is none
+  }
+
+  claim if judgment.verdict is :trusted {
+    result == @schedule.next_owed(done_until, judgment.clock)
+  }
+
+  // However wild a jump is, it uses up at most one period of the future.
+  claim if judgment.verdict is :ahead and result is some(period) {
+    period.end <= judgment.counted + @schedule.length
+  }
+
+  if @is_held(judgment) { return none }
+  @schedule.next_owed(done_until, @now(judgment))
+}
