@@ -1,0 +1,55 @@
+// Reads the technician's list of jobs.
+import json { Json }
+import time
+import ./jobs { Job, Name }
+import ./schedule { Length, Missed, Schedule }
+import ./trust { Allowance }
+
+pub data Config { longest_shutdown: Allowance, jobs: List<Job> }
+
+// A length of time as a person writes it, such as "90s" or "7d".
+data Span { length: Length }
+
+Span is Shown {
+  fn text(self) -> Text { time.format_duration(@length) }
+}
+
+Span is FromText {
+  misfit = "must be a second or more, written like 90s, 5m, 1h30m or 7d"
+  fn read(text: Str) -> Span? {
+    Span { length: try Length.of(try time.parse_duration(text)) }
+  }
+}
+
+type ShellLine = Text where not it.is_blank() and not it.has('\0'), "can't be blank or hold a NUL"
+
+// `missed` and `deletes` have no defaults, since they decide what a wrong date may start.
+data Entry {
+  name: Name,
+  from: Moment,
+  period: Span,
+  missed: Missed,
+  deletes: Bool,
+  time_limit: Span,
+  command: ShellLine,
+}
+
+type Entries = List<Entry>
+  where Set.of(it.map(entry => copy entry.name)).size == it.size, "can't have two jobs of one name"
+
+data ConfigFile is Json { longest_shutdown: Span = Span { length: 72h }, jobs: Entries }
+
+pub fn parse(contents: [u8]) -> Config {
+  file = json.decode_strict<ConfigFile>(contents)
+  Config { longest_shutdown: file.longest_shutdown.length, jobs: file.jobs.map(job_of) }
+}
+
+fn job_of(entry: Entry) -> Job {
+  Job {
+    name: entry.name,
+    schedule: Schedule { from: entry.from, length: entry.period.length, missed: entry.missed },
+    time_limit: entry.time_limit.length,
+    deletes: entry.deletes,
+    command: entry.command,
+  }
+}
