@@ -1,13 +1,15 @@
 // The state folder, which all callers share.
 //
 //     clock/anchor.json          the last trusted time
+//     jobs/NAME/progress.json    how far the job has got
 //
 // Each subfolder is also the lock on what's in it. The kernel releases a lock however its holder
 // ends, so none is ever stale, and none depends on the date.
 import io
-import json
+import json { Json }
 import ./machine
-import ./trust
+import ./progress { Progress }
+import ./trust { Allowance, Anchor, Judgment }
 
 // The clock's lock is only held for one save. A caller that's suspended with it mustn't hang every
 // login.
@@ -16,6 +18,22 @@ const clock_lock_wait = 10s
 pub data Store { folder: Path }
 
 pub data WrongTime { clock: Moment }
+
+pub data Damaged { file: Text, reason: json.Error }
+
+pub Damaged is Shown {
+  fn text(self) -> LogLine { "{@file} is damaged: {@reason}" }
+}
+
+// Returns none if the clock has never been confirmed. The verdict is saved before anyone acts on
+// it, so that a reboot can't hide a jump.
+pub fn Store.check_clock(self, longest_shutdown: Allowance) -> Judgment? {
+  _lock = @lock_clock()
+  var anchor = try load<Anchor>(@anchor_file())
+  judgment = anchor.judge(machine.read(), longest_shutdown)
+  io.save(@anchor_file(), json.encode(anchor))
+  judgment
+}
 
 pub fn Store.confirm_clock(self, stated: Moment) {
   _lock = @lock_clock()
@@ -30,3 +48,31 @@ fn Store.lock_clock(self) -> io.Lock {
 }
 
 fn Store.anchor_file(self) -> Path { "{@folder}/clock/anchor.json" }
+
+// Another caller may change this at any time, unless you hold the job's Claim.
+pub fn Store.progress_of(self, job: Str) -> Progress {
+  load<Progress>("{@job_folder(job)}/progress.json") else Progress.new()
+}
+
+// The sole right to work on a job, until it's dropped.
+pub type Claim { folder: Path, pub readonly lock: io.Lock }
+
+// Returns none if another caller is working on the job.
+pub fn Store.try_claim(self, job: Str) -> Claim? {
+  folder = @job_folder(job)
+  io.make_folders(folder)
+  lock = io.lock("{folder}/", 0s) catch io.Error { reason: :busy, .. } { return none }
+  Claim { folder, lock }
+}
+
+pub fn Claim.save(self, record: Progress) {
+  io.save("{@folder}/progress.json", json.encode(record))
+}
+
+fn Store.job_folder(self, job: Str) -> Path { "{@folder}/jobs/{job}" }
+
+// A damaged file mustn't pass for a missing one, or its job would start over.
+fn load<T: Json + Owned>(file: Path) -> T? {
+  contents = io.read(file) catch io.Error { reason: :missing, .. } { return none }
+  json.decode_saved<T>(contents) catch reason { fail Damaged { file: file.display(), reason } }
+}

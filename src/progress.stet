@@ -1,0 +1,45 @@
+// What's remembered about one job.
+import json { Json }
+import ./schedule { Period }
+
+// How the latest attempt stands. One that's `started` is running, or else was interrupted.
+pub type Status = idle | started | failed(Text)
+
+pub type Progress {
+  pub readonly done_until: Moment?,
+  pub readonly status: Status,
+  // How many times the job has been started since it last succeeded.
+  pub readonly attempts: Size,
+  // Higher for jobs that were started more recently. A date wouldn't do, since dates can go back.
+  pub readonly turn: Size,
+}
+  // What's done stays done.
+  claim every method {
+    if old @done_until is some(was) { @done_until is some(now) and now >= was }
+  }
+
+  // Nothing but a completion counts.
+  claim every method except [complete] { @done_until == old @done_until }
+
+pub Progress is Json { is_saved = true }
+
+pub fn Progress.new() -> Progress {
+  Progress { done_until: none, status: :idle, attempts: 0, turn: 0 }
+}
+
+pub fn Progress.start(edit self, turn: Size) {
+  @status = :started
+  @attempts += 1
+  @turn = turn
+}
+
+pub fn Progress.complete(edit self, period: Period) {
+  proved require if @done_until is some(done) { done <= period.end }
+  claim @done_until == period.end
+
+  @done_until = period.end
+  @status = :idle
+  @attempts = 0
+}
+
+pub fn Progress.note_failure(edit self, reason: Str) { @status = :failed(reason) }

@@ -1,0 +1,32 @@
+import system { FakeDisk }
+import ./schedule { Period }
+
+with Fs, Disk, FileInfo, FileControl = FakeDisk.new()
+
+fn state() -> Store { Store { folder: "state" } }
+
+test "a claim keeps others from that job alone, until it's dropped" {
+  first = state().try_claim("a")
+  expect state().try_claim("a") is none
+  expect state().try_claim("b") is not none
+  expect first is not none
+
+  _ = take first
+  expect state().try_claim("a") is not none
+}
+
+test "progress reads back as it was saved" {
+  var record = state().progress_of("a")
+  record.complete(Period { start: Moment.epoch(), end: Moment.epoch() + 1h + 1us })
+  record.start(7)
+  record.note_failure("no signal")
+
+  held = state().try_claim("a") else panic("nobody else has it")
+  held.save(record)
+  expect state().progress_of("a") == record
+}
+
+test "damaged progress isn't taken for a new job" {
+  Fs.files["state/jobs/a/progress.json"] = each("", `{}`, `{"done_until":"2027-`).bytes
+  expect state().progress_of("a") fails Damaged { .. }
+}
