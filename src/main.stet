@@ -1,30 +1,77 @@
 // The command line and the exit codes.
 import cli
 import io
+import ./config { Config }
+import ./runner
 import ./store { Store }
+import ./trust { Judgment }
 import ./wording
 
 // Runs overdue maintenance jobs on a machine that's often off, and whose clock may be wrong.
 data Options {
+  jobs: cli.File?,   // the list of jobs (default /etc/chores.json)
   state: cli.File?,  // where progress is kept (default /var/lib/chores)
   action: Action,
 }
 
 type Action =
+  | run(Run)               // work on the overdue jobs that fit in the time offered
   | confirm(time: Moment)  // trust the clock, given the real time, like 2027-03-01T09:00:00Z
 
-Options is cli.Cli { state as "--state FOLDER", action as "COMMAND" }
+data Run {
+  offer: Offer,  // how long you can spare, like 90s or 5m
+}
 
-table Outcome | exit_code: u8 {
-  fine        | 0
-  failed      | 1
+type Offer = Duration where it >= 0s, "can't be negative"
+
+Run is cli.Cli { offer as "--for DURATION" }
+
+Options is cli.Cli {
+  jobs as "--jobs FILE", state as "--state FOLDER", action as "COMMAND"
+}
+
+table Outcome    | exit_code: u8 {
+  fine           | 0
+  failed         | 1
+  bad_jobs       | 2
+  clock_in_doubt | 3
+}
+
+fn Outcome.of(judgment: Judgment?, has_failures: Bool) -> Outcome {
+  if has_failures {
+    :failed
+  } else if judgment?.verdict == :trusted {
+    :fine
+  } else {
+    :clock_in_doubt
+  }
+}
+
+fn complain(outcome: Outcome, message: Str) -> Outcome {
+  io.print_error("chores: {message}")
+  outcome
+}
+
+data BadJobs { message: Text }
+
+fn load_config(file: Path) -> Config {
+  contents = io.read(file) catch e { fail BadJobs { message: "{e.unquoted()}" } }
+  config.parse(contents) catch e { fail BadJobs { message: "{file.display()}: {e}" } }
+}
+
+fn run_jobs(state: Store, setup: Config, offer: Offer) -> Outcome {
+  summary = runner.run(state, setup, offer)
+  if summary.judgment?.verdict != :trusted {
+    io.print_error("chores: {wording.clock(summary.judgment)}")
+  }
+
+  Outcome.of(summary.judgment, summary.has_failures)
 }
 
 fn confirm_clock(state: Store, stated: Moment) -> Outcome {
   state.confirm_clock(stated) catch store.WrongTime(wrong) {
     says = wording.moment(wrong.clock)
-    io.print_error("chores: not confirmed, since the clock says {says}. Set it first.")
-    return :failed
+    return complain(:failed, "not confirmed, since the clock says {says}. Set it first.")
   }
 
   Console.print("The clock is confirmed.")
@@ -33,13 +80,22 @@ fn confirm_clock(state: Store, stated: Moment) -> Outcome {
 
 fn perform(options: Options) -> Outcome {
   state = Store { folder: options.state?.path() else "/var/lib/chores" }
+  jobs_file: Path = options.jobs?.path() else "/etc/chores.json"
   match options.action {
+    :run(run) => run_jobs(state, load_config(jobs_file), run.offer)
     :confirm(stated) => confirm_clock(state, stated)
   }
 }
 
-fn main() -> u8 {
+pub fn main() -> u8 {
   options = cli.read<Options>("chores") catch e { return cli.report(e) }
-  outcome = perform(options) catch e { return io.report(1, "chores: {e}") }
+  outcome = perform(options) catch e {
+    match e {
+      BadJobs(bad) => complain(:bad_jobs, bad.message)
+      io.Error(cause) => complain(:failed, "{cause}")
+      store.Damaged(cause) => complain(:failed, "{cause}")
+    }
+  }
+
   outcome.exit_code
 }

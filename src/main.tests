@@ -1,17 +1,13 @@
-// These tests run the real main on a simulated machine, whose clock starts at 2027-03-01 09:00.
-import server/scenarios { CommandResult, read_file, run_command }
+// What callers and the technician see of each command.
+import server/scenarios { CommandResult, read_file, run_command, wait, write_file }
+import ./station { Observer, Work, hourly, on_new_station, on_station }
 
-const boot_id_file = "/proc/sys/kernel/random/boot_id"
 const anchor_file = "/var/lib/chores/clock/anchor.json"
 
-with scenarios
-
-fn on_new_station(scene: fn()) {
-  scenarios.run(main, autostart: false, files: [(boot_id_file, "boot\n")], scene)
-}
+with scenarios, Work = Observer {}
 
 test "a confirmation has to agree with the clock" {
-  on_new_station(() => {
+  on_new_station([], () => {
     expect run_command("confirm 2027-03-01T10:00:00Z") == CommandResult {
       exit_code: 1,
       stderr: "chores: not confirmed, since the clock says 2027-03-01T09:00:00Z. Set it first.\n",
@@ -22,5 +18,31 @@ test "a confirmation has to agree with the clock" {
     expect run_command("confirm 2027-03-01T22:01:00+13:00")
       == CommandResult { stdout: "The clock is confirmed.\n" }
     expect read_file(anchor_file) is not none
+  })
+}
+
+test "one job catches up in order, and another runs once" {
+  on_station([hourly("log", "catch_up"), hourly("sync", "run_once")], () => {
+    expect run_command("run --for 5m") == CommandResult {
+      stdout: """
+        log: done 2027-03-01T06:00:00Z to 2027-03-01T07:00:00Z
+        sync: done 2027-03-01T06:00:00Z to 2027-03-01T09:00:00Z
+        log: done 2027-03-01T07:00:00Z to 2027-03-01T08:00:00Z
+        log: done 2027-03-01T08:00:00Z to 2027-03-01T09:00:00Z
+
+        """,
+    }
+
+    expect run_command("run --for 5m") == CommandResult {}
+    expect Work.runs.size == 4
+  })
+}
+
+test "a mistake in the jobs or the options exits with 2" {
+  on_station([hourly("log", "sometimes")], () => {
+    expect run_command("run --for 5m").exit_code == 2
+    expect run_command("run --for=-5m").exit_code == 2
+    expect run_command("--jobs none.json run --for 5m")
+      == CommandResult { exit_code: 2, stderr: "chores: none.json: no such file or folder\n" }
   })
 }

@@ -2,9 +2,11 @@
 //
 //     clock/anchor.json          the last trusted time
 //     jobs/NAME/progress.json    how far the job has got
+//     jobs/NAME/output.log       what its latest command printed
+//     jobs/NAME/work/            where its commands start
 //
-// Each subfolder is also the lock on what's in it. The kernel releases a lock however its holder
-// ends, so none is ever stale, and none depends on the date.
+// clock/ and jobs/NAME/ are also the locks on what's in them. The kernel releases a lock however
+// its holder ends, so none is ever stale, and none depends on the date.
 import io
 import json { Json }
 import ./machine
@@ -60,7 +62,7 @@ pub type Claim { folder: Path, pub readonly lock: io.Lock }
 // Returns none if another caller is working on the job.
 pub fn Store.try_claim(self, job: Str) -> Claim? {
   folder = @job_folder(job)
-  io.make_folders(folder)
+  io.make_folders("{folder}/work")
   lock = io.lock("{folder}/", 0s) catch io.Error { reason: :busy, .. } { return none }
   Claim { folder, lock }
 }
@@ -68,6 +70,9 @@ pub fn Store.try_claim(self, job: Str) -> Claim? {
 pub fn Claim.save(self, record: Progress) {
   io.save("{@folder}/progress.json", json.encode(record))
 }
+
+pub fn Claim.log_file(self) -> Path { "{@folder}/output.log" }
+pub fn Claim.work_folder(self) -> Path { "{@folder}/work" }
 
 fn Store.job_folder(self, job: Str) -> Path { "{@folder}/jobs/{job}" }
 

@@ -1,6 +1,23 @@
-// Writes times for people to read.
+// Writes times, and the state of the clock, for people to read.
 import time
+import ./schedule { Period }
+import ./trust { Judgment }
 
 pub fn moment(at: Moment) -> Text { time.Timestamp.of(at.round_down(1s)).text() }
 
 expect moment(Moment.from_ms(61_999)) == "1970-01-01T00:01:01Z"
+
+pub fn period(span: Period) -> Text { "{moment(span.start)} to {moment(span.end)}" }
+
+pub fn clock(judgment: Judgment?) -> Text {
+  advice = "Set the clock if it's wrong, then run `chores confirm TIME` with the real time."
+  seen = judgment else return "The clock has never been confirmed, so no job runs.\n{advice}"
+  says = "The clock says {moment(seen.clock)}"
+  match seen.verdict {
+    :trusted => "{says}, and is trusted."
+    :ahead => "{says}, but uptime only accounts for {moment(seen.counted)}.\n"
+      + "Catch-up and deletion jobs are held.\n{advice}"
+    :behind => "{says}, but by uptime it's at least {moment(seen.counted)}.\n"
+      + "Catch-up and deletion jobs go no further than the clock.\n{advice}"
+  }
+}

@@ -1,6 +1,6 @@
 # Shared by the scripts here, which each run the built program, $PROGRAM, in an empty folder.
 
-chores() { "$PROGRAM" --state state "$@"; }
+chores() { "$PROGRAM" --jobs jobs.json --state state "$@"; }
 
 # Prints a time that date(1) understands, such as "3 hours ago", in RFC 3339.
 utc() { date -u -d "$1" +%Y-%m-%dT%H:%M:%SZ; }
@@ -17,3 +17,18 @@ exits() {
 }
 
 has() { grep -qF -- "$2" "$1" || die "no '$2' in $1: $(cat "$1")"; }
+
+# Commands start in a folder of their own, and find the script's files by this.
+export HERE="$PWD"
+
+# one_job HOURS LIMIT: lists one hourly catch-up job, `log`, which owes that many periods. Its
+# script comes from standard input.
+one_job() {
+  cat > job.sh
+  cat > jobs.json <<END
+{"jobs": [{"name": "log", "from": "$(utc "$1 hours ago")", "period": "1h", "missed": "catch_up",
+  "deletes": false, "time_limit": "$2", "command": ". \"\$HERE/job.sh\""}]}
+END
+  rm -rf state
+  exits 0 chores confirm "$(utc now)"
+}

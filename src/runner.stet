@@ -1,0 +1,109 @@
+// Spends the time that one caller has offered.
+import io
+import ./config { Config }
+import ./jobs { Job }
+import ./schedule { Period }
+import ./shell { Ending }
+import ./store { Store }
+import ./trust { Allowance, Judgment }
+import ./wording
+
+pub data Summary { judgment: Judgment?, has_failures: Bool }
+
+type Shift {
+  state: Store,
+  setup: Config,
+  deadline: MonotonicTime,
+  // It's only updated after a command, so that a 3-minute job fits an offer of 3 minutes.
+  time_left: Duration,
+  latest_turn: Size = 0,
+  // These wait for the next caller.
+  failed: Set<Text> = Set(),
+}
+
+// Works in rounds, in which each overdue job gets one period, until nothing more can be started.
+pub fn run(state: Store, setup: Config, offer: Duration) -> Summary {
+  var shift = Shift { state, setup, deadline: Clock.monotonic() + offer, time_left: offer }
+  loop {
+    judgment = state.check_clock(setup.longest_shutdown)
+    if judgment is some(current) and shift.work_round(current) { continue }
+    return Summary { judgment, has_failures: not shift.failed.is_empty() }
+  }
+}
+
+// Returns whether it started anything.
+fn Shift.work_round(edit self, judgment: Judgment) -> Bool {
+  var has_worked = false
+  for job in @list_overdue(judgment) {
+    if job.time_limit > @time_left { continue }
+    if @give_turn(job) {
+      has_worked = true
+      @time_left = @deadline - Clock.monotonic()
+    }
+  }
+
+  has_worked
+}
+
+// The job that has waited longest comes first, so neither a backlog nor a job that keeps failing
+// can take every offer. This takes no locks, so `attempt` has to look again.
+fn Shift.list_overdue(edit self, judgment: Judgment) -> List<Job> {
+  var overdue = List<(Size, Job)>()
+  for job in copy @setup.jobs {
+    if @failed.has(job.name) { continue }
+    record = @state.progress_of(job.name) catch e {
+      @give_up_on(job, "{e}")
+      continue
+    }
+
+    @latest_turn = max(@latest_turn, record.turn)
+    if job.next_period(record.done_until, judgment) is not none { overdue.push((record.turn, job)) }
+  }
+
+  overdue.sorted_by(entry => entry.0).map(entry => entry.1)
+}
+
+// Returns false if the job turned out to be taken, done or held.
+fn Shift.give_turn(edit self, job: Job) -> Bool {
+  @latest_turn += 1
+  tried = attempt(@state, job, @setup.longest_shutdown, @latest_turn) catch e {
+    @give_up_on(job, "{e}")
+    return true
+  }
+
+  (period, ending) = tried else return false
+  match ending {
+    :succeeded => Console.print("{job.name}: done {wording.period(period)}")
+    :failed(reason) => @give_up_on(job, "the run for {wording.period(period)} {reason}")
+  }
+
+  true
+}
+
+fn Shift.give_up_on(edit self, job: Job, reason: Str) {
+  @failed.add(job.name)
+  io.print_error("chores: {job.name}: {reason}")
+}
+
+// Claims the job, and runs it for the oldest period that it owes.
+fn attempt(state: Store, job: Job, longest_shutdown: Allowance, turn: Size) -> (Period, Ending)? {
+  held = try state.try_claim(job.name)
+  var record = state.progress_of(job.name)
+
+  // The clock may have jumped during the previous command.
+  judgment = try state.check_clock(longest_shutdown)
+  period = try job.next_period(record.done_until, judgment)
+
+  // If the disk can't be written, it's better to find out before the work than after it.
+  record.start(turn)
+  held.save(record)
+
+  ending = shell.run(job, period, held)
+  match ending {
+    :succeeded => record.complete(period)
+    :failed(reason) => record.note_failure(reason)
+  }
+
+  held.save(record)
+  (period, ending)
+}

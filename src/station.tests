@@ -1,0 +1,83 @@
+// A simulated station for tests that run the real main. Its clock starts at 2027-03-01 09:00.
+import json
+import system
+import tasks
+import server/scenarios { move_clock, power_loss, read_file, run_command, write_file }
+import ./main
+
+const boot_id_file = "/proc/sys/kernel/random/boot_id"
+
+pub port Work {
+  begin(job: Str, period: Str) -> Bool
+  end(job: Str)
+}
+
+// Watches the commands from outside the machine, so it forgets nothing in a power cut.
+pub shared type Observer {
+  pub runs: List<Text> = [],
+  pub running: Set<Text> = Set(),
+  pub has_overlap: Bool = false,
+  pub broken: Set<Text> = Set(),
+}
+
+pub Observer is Work {
+  fn begin(edit self, job: Str, period: Str) -> Bool {
+    @runs.push("{job} {period}")
+    if not @running.add(job) { @has_overlap = true }
+    not @broken.has(job)
+  }
+
+  fn end(edit self, job: Str) { @running.swap_remove(job) }
+}
+
+// Turns 2027-03-01T06:00:00Z into 03-01T06.
+fn day_and_hour(timestamp: Str) -> Str { timestamp[5..13] }
+
+// Stands in for the shell. Every command takes 10 s.
+fn shell() -> u8 {
+  name = Env.get("CHORE_NAME") else panic("no name")
+  start = Env.get("CHORE_START") else panic("no start")
+  end = Env.get("CHORE_END") else panic("no end")
+  works = Work.begin(name, "{day_and_hour(start)} {day_and_hour(end)}")
+  slept = tasks.sleep(10s)
+  Work.end(name)
+  if works and slept is :woke { 0 } else { 1 }
+}
+
+// An hourly job, which owes three periods when the test starts.
+pub fn hourly(name: Str, missed: Str, deletes: Bool = false, time_limit: Str = "15s") -> Text {
+  json.object()
+    .put("name", name)
+    .put("from", "2027-03-01T06:00:00Z")
+    .put("period", "1h")
+    .put("missed", missed)
+    .put("deletes", deletes)
+    .put("time_limit", time_limit)
+    .put("command", "work")
+    .finish()
+}
+
+pub fn on_new_station(jobs: [Text], scene: fn()) {
+  listing = `{"jobs": [` + jobs.join(",") + "]}"
+  scenarios.run(
+    main.main,
+    autostart: false,
+    files: [(boot_id_file, "boot"), ("/etc/chores.json", listing)],
+    other_programs: _ => shell(),
+    scene,
+  )
+}
+
+// The same, with the clock confirmed.
+pub fn on_station(jobs: [Text], scene: fn()) {
+  on_new_station(jobs, () => {
+    expect run_command("confirm 2027-03-01T09:00:00Z").exit_code == 0
+    scene()
+  })
+}
+
+pub fn reboot(clock_change: Duration) {
+  power_loss()
+  move_clock(clock_change)
+  write_file(boot_id_file, "re{read_file(boot_id_file) else panic("no boot id")}")
+}
