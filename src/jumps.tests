@@ -1,0 +1,124 @@
+// What runs when the machine is switched off, and when its clock jumps.
+import server/scenarios { move_clock, run_command, start_command, wait, write_file }
+import ./station { Observer, Work, hourly, on_new_station, on_station, reboot }
+
+with scenarios, Work = Observer {}
+
+const year = 24h * 365
+
+fn one_of_each() -> List<Text> {
+  [
+    hourly("log", "catch_up"),
+    hourly("prune", "run_once", deletes: true),
+    hourly("sync", "run_once"),
+  ]
+}
+
+// Offers plenty of time, and returns what ran.
+fn offer(exit_code: Int) -> List<Text> {
+  Work.runs = []
+  expect run_command("run --for 5m").exit_code == exit_code
+  Work.runs
+}
+
+fn with_nothing_owed(scene: fn()) {
+  on_station(one_of_each(), () => {
+    expect offer(0).size == 5
+    scene()
+  })
+}
+
+test "nothing runs until the clock is first confirmed" {
+  on_new_station(one_of_each(), () => { expect offer(3).is_empty() })
+}
+
+test "nothing is repeated when the clock moves back, even if that's confirmed" {
+  with_nothing_owed(() => {
+    if each(false, true) { reboot(-2h) } else { move_clock(-2h) }
+    expect offer(3).is_empty()
+    expect run_command("confirm 2027-03-01T07:00:00Z").exit_code == 0
+    for _ in 0..3 {
+      expect offer(0).is_empty()
+      wait(1h, jumps: 1)
+    }
+
+    expect offer(0).sorted()
+      == ["log 03-01T09 03-01T10", "prune 03-01T09 03-01T10", "sync 03-01T09 03-01T10"]
+  })
+}
+
+test "a short shutdown is caught up without a confirmation" {
+  with_nothing_owed(() => {
+    reboot(2h)
+    expect offer(0) == [
+      "prune 03-01T09 03-01T11",
+      "sync 03-01T09 03-01T11",
+      "log 03-01T09 03-01T10",
+      "log 03-01T10 03-01T11",
+    ]
+  })
+}
+
+test "after a long shutdown, catch-up and deletion wait for a confirmation" {
+  with_nothing_owed(() => {
+    reboot(24h * 20)
+    expect offer(3) == ["sync 03-01T09 03-01T10"]
+    expect offer(3).is_empty()
+
+    expect run_command("confirm 2027-03-21T09:00:00Z").exit_code == 0
+    expect offer(0)[..3]
+      == ["prune 03-01T09 03-21T09", "log 03-01T09 03-01T10", "sync 03-01T10 03-21T09"]
+  })
+}
+
+test "a reboot doesn't pass a jump off as a shutdown" {
+  with_nothing_owed(() => {
+    move_clock(5h)
+    expect offer(3) == ["sync 03-01T09 03-01T10"]
+    reboot(1m)
+    expect offer(3).is_empty()
+  })
+}
+
+test "a visit to the wrong year does no lasting harm" {
+  with_nothing_owed(() => {
+    reboot(year * 70)
+    expect offer(3) == ["sync 03-01T09 03-01T10"]
+    move_clock(year * -70)
+    wait(2h, jumps: 1)
+    expect offer(0).sorted() == [
+      "log 03-01T09 03-01T10",
+      "log 03-01T10 03-01T11",
+      "prune 03-01T09 03-01T11",
+      "sync 03-01T10 03-01T11",
+    ]
+  })
+}
+
+test "with a dead clock battery, harmless jobs carry on by uptime" {
+  with_nothing_owed(() => {
+    reboot(year * -57)
+    expect offer(3).is_empty()
+    wait(1h, jumps: 1)
+    expect offer(3) == ["sync 03-01T09 03-01T10"]
+  })
+}
+
+test "a jump during one command holds the next" {
+  on_station(one_of_each(), () => {
+    caller = start_command("run --for 5m")
+    wait(5s)
+    move_clock(year)
+    expect caller.wait_for_exit(5m) == 3
+    expect Work.runs == ["log 03-01T06 03-01T07", "sync 03-01T06 03-01T10"]
+  })
+}
+
+test "a damaged record of the time stops everything, until a confirmation replaces it" {
+  on_station(one_of_each(), () => {
+    write_file("/var/lib/chores/clock/anchor.json", "")
+    expect offer(1).is_empty()
+    expect run_command("confirm 2027-03-01T09:00:00Z").exit_code == 0
+    expect offer(0).size == 5
+  })
+}
