@@ -1,11 +1,15 @@
 // The command line and the exit codes.
 import cli
 import io
+import sockets
 import ./config { Config }
 import ./runner
 import ./store { Store }
 import ./trust { Judgment }
 import ./wording
+
+// How long a caller has, after a signal, to stop its command and save how that ended.
+const stop_wait = 10s
 
 // Runs overdue maintenance jobs on a machine that's often off, and whose clock may be wrong.
 data Options {
@@ -60,7 +64,9 @@ fn load_config(file: Path) -> Config {
 }
 
 fn run_jobs(state: Store, setup: Config, offer: Offer) -> Outcome {
-  summary = runner.run(state, setup, offer)
+  (summary, received) =
+    sockets.until_signal([:int, :term, :hup], stop_wait, () => runner.run(state, setup, offer))
+  if received is some(signal) { Signals.exit_with_signal(signal) }
   if summary.judgment?.verdict != :trusted {
     io.print_error("chores: {wording.clock(summary.judgment)}")
   }

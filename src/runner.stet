@@ -1,5 +1,6 @@
 // Spends the time that one caller has offered.
 import io
+import tasks
 import ./config { Config }
 import ./jobs { Job }
 import ./schedule { Period }
@@ -26,8 +27,10 @@ pub fn run(state: Store, setup: Config, offer: Duration) -> Summary {
   var shift = Shift { state, setup, deadline: Clock.monotonic() + offer, time_left: offer }
   loop {
     judgment = state.check_clock(setup.longest_shutdown)
-    if judgment is some(current) and shift.work_round(current) { continue }
-    return Summary { judgment, has_failures: not shift.failed.is_empty() }
+    has_worked = judgment is some(current) and shift.work_round(current)
+    if not has_worked or tasks.is_canceled() {
+      return Summary { judgment, has_failures: not shift.failed.is_empty() }
+    }
   }
 }
 
@@ -35,6 +38,7 @@ pub fn run(state: Store, setup: Config, offer: Duration) -> Summary {
 fn Shift.work_round(edit self, judgment: Judgment) -> Bool {
   var has_worked = false
   for job in @list_overdue(judgment) {
+    if tasks.is_canceled() { break }
     if job.time_limit > @time_left { continue }
     if @give_turn(job) {
       has_worked = true
@@ -104,6 +108,7 @@ fn attempt(state: Store, job: Job, longest_shutdown: Allowance, turn: Size) -> (
     :failed(reason) => record.note_failure(reason)
   }
 
-  held.save(record)
+  // A signal mustn't stop this, or a completed period would run again.
+  as_cleanup(() => held.save(record))
   (period, ending)
 }

@@ -24,6 +24,8 @@ pub fn run(job: Job, period: Period, held: Claim) -> Ending {
     group: :tree(straggler_wait),
     extra_fds: [lock.id()],
     input_permit: exec.any_input(),
+    parent_death_signal: :term,
+    ends_group: :after(grace),
     env: [
       exec.Variable { name: "CHORE_NAME", value: job.name },
       exec.Variable { name: "CHORE_START", value: time.Timestamp.of(period.start).text() },
@@ -37,9 +39,7 @@ pub fn run(job: Job, period: Period, held: Claim) -> Ending {
     return :failed(describe(e.reason))
   }
 
-  if ended.status is not :exited(0) { return :failed("exited with {ended.code()}") }
-  if not ended.complete { return :failed(describe(:output_incomplete)) }
-  :succeeded
+  if ended.status is :exited(0) { :succeeded } else { :failed("exited with {ended.code()}") }
 }
 
 fn describe(cause: exec.FailureCause) -> Text {

@@ -32,3 +32,12 @@ END
   rm -rf state
   exits 0 chores confirm "$(utc now)"
 }
+
+# Waits up to 30 s for a command to succeed.
+await() {
+  for _ in $(seq 300); do
+    if "$@"; then return; fi
+    sleep 0.1
+  done
+  die "gave up waiting for: $*"
+}

@@ -1,0 +1,42 @@
+#!/bin/sh
+# Tries the real locks and signals.
+set -e
+. "$(dirname "$0")/helpers.sh"
+
+# Eight callers share 100 periods.
+one_job 100 1m <<'END'
+mkdir busy || exit 1
+echo "$CHORE_START" >> "$HERE/starts"
+rmdir busy
+END
+callers=
+for _ in $(seq 8); do
+  chores run --for 5m > /dev/null &
+  callers="$callers $!"
+done
+for caller in $callers; do wait "$caller"; done
+sort -cu starts
+[ "$(wc -l < starts)" = 100 ] || die "$(wc -l < starts) periods ran"
+
+# A command is warned when its caller dies. A worker that ignores the warning, and has left the
+# process group and closed the lock, is still covered by the lock until it's killed.
+for signal in TERM KILL; do
+  rm -f worker warned
+  one_job 1 1m <<'END'
+trap 'touch "$HERE/warned"' TERM
+setsid sh -c 'trap "" TERM; echo $$ > "$HERE/worker"; exec sleep 60' 3<&- &
+wait
+END
+  "$PROGRAM" --jobs jobs.json --state state run --for 1m 2> /dev/null &
+  caller=$!
+  await test -s worker
+  kill -s $signal $caller
+  flock -w 30 state/jobs/log true
+  if kill -0 "$(cat worker)" 2> /dev/null; then die "after $signal, the worker outlived the lock"; fi
+  [ -e warned ] || die "after $signal, the command got no SIGTERM"
+  wait $caller || true
+
+  echo true > job.sh
+  exits 0 chores run --for 1m
+  has out 'log: done'
+done
