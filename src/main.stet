@@ -3,6 +3,7 @@ import cli
 import io
 import sockets
 import ./config { Config }
+import ./report
 import ./runner
 import ./store { Store }
 import ./trust { Judgment }
@@ -20,6 +21,7 @@ data Options {
 
 type Action =
   | run(Run)               // work on the overdue jobs that fit in the time offered
+  | report                 // list what's still owed
   | confirm(time: Moment)  // trust the clock, given the real time, like 2027-03-01T09:00:00Z
 
 data Run {
@@ -74,6 +76,12 @@ fn run_jobs(state: Store, setup: Config, offer: Offer) -> Outcome {
   Outcome.of(summary.judgment, summary.has_failures)
 }
 
+fn print_report(state: Store, setup: Config) -> Outcome {
+  owed = report.prepare(state, setup)
+  Console.print(owed.text)
+  Outcome.of(owed.judgment, owed.has_failures)
+}
+
 fn confirm_clock(state: Store, stated: Moment) -> Outcome {
   state.confirm_clock(stated) catch store.WrongTime(wrong) {
     says = wording.moment(wrong.clock)
@@ -89,6 +97,7 @@ fn perform(options: Options) -> Outcome {
   jobs_file: Path = options.jobs?.path() else "/etc/chores.json"
   match options.action {
     :run(run) => run_jobs(state, load_config(jobs_file), run.offer)
+    :report => print_report(state, load_config(jobs_file))
     :confirm(stated) => confirm_clock(state, stated)
   }
 }

@@ -7,6 +7,18 @@ pub fn moment(at: Moment) -> Text { time.Timestamp.of(at.round_down(1s)).text() 
 
 expect moment(Moment.from_ms(61_999)) == "1970-01-01T00:01:01Z"
 
+pub fn duration(length: Duration) -> Text {
+  var words = "", rest = length
+  for (unit, letter) in [(24h, "d"), (1h, "h"), (1m, "m"), (1s, "s")] {
+    if rest >= unit { words.add("{rest / unit}{letter}") }
+    rest -= rest.round_down(unit)
+  }
+
+  if words.is_empty() { "0s" } else { words }
+}
+
+expect duration(49h + 5s) == "2d1h5s"
+
 pub fn period(span: Period) -> Text { "{moment(span.start)} to {moment(span.end)}" }
 
 pub fn clock(judgment: Judgment?) -> Text {

@@ -1,0 +1,70 @@
+// Lists what's still owed.
+import unicode
+import ./config { Config }
+import ./jobs { Job }
+import ./progress { Progress }
+import ./store { Store }
+import ./trust { Judgment }
+import ./wording
+
+pub data Report { text: Text, judgment: Judgment?, has_failures: Bool }
+
+// It's most needed when something is wrong, so it goes on past state that can't be used.
+pub fn prepare(state: Store, setup: Config) -> Report {
+  var judgment: Judgment? = none, has_failures = false
+  heading = {
+    judgment = state.check_clock(setup.longest_shutdown)
+    wording.clock(judgment)
+  } catch e {
+    has_failures = true
+    "The clock can't be checked, so no job runs: {e}"
+  }
+
+  var rows: List<List<Text>> = [["JOB", "OWED", "SINCE", "NEEDS", "STATUS"]]
+  for job in setup.jobs {
+    rows.push(row(state, job, judgment) catch e {
+      has_failures = true
+      [job.name, "?", "?", "?", "{e}"]
+    })
+  }
+
+  listing = unicode.format_table(rows, [:left, :right, :left, :right])
+  Report { text: "{heading}\n\n{listing.trim_end()}", judgment, has_failures }
+}
+
+fn row(state: Store, job: Job, judgment: Judgment?) -> List<Text> {
+  (record, is_running) = look_at(state, job)
+  now = if judgment is some(seen) { job.now(seen) } else { Clock.now() }
+  oldest = job.schedule.next_owed(record.done_until, now) else {
+    due = wording.moment(job.schedule.next_due(record.done_until))
+    return [job.name, "0", "-", "-", if is_running { "running" } else { "next due {due}" }]
+  }
+
+  owed = job.schedule.count_owed(record.done_until, now)
+  needs = match job.schedule.missed {
+    :catch_up => job.time_limit * owed
+    :run_once => job.time_limit
+  }
+
+  may_run = judgment is some(seen) and not job.is_held(seen)
+  readiness = if may_run { "ready" } else { "held" }
+  status = if is_running { "running" } else { readiness + last_attempt(record) }
+  [job.name, "{owed}", wording.moment(oldest.start), wording.duration(needs), status]
+}
+
+// Returns the job's progress, and whether it's running. Only its lock can tell that from an
+// interruption. Callers pass over a job that's locked, so the lock is tried only when it has to be.
+fn look_at(state: Store, job: Job) -> (Progress, Bool) {
+  record = state.progress_of(job.name)
+  if record.status is not :started { return (record, false) }
+  _held = state.try_claim(job.name) else return (record, true)
+  (state.progress_of(job.name), false)
+}
+
+fn last_attempt(record: Progress) -> Text {
+  match record.status {
+    :idle => ""
+    :started => "; attempt {record.attempts} was interrupted"
+    :failed(reason) => "; attempt {record.attempts} {reason}"
+  }
+}

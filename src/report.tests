@@ -1,0 +1,80 @@
+import server/scenarios {
+  CommandResult, run_command, set_disk_fault, start_command, wait, write_file,
+}
+import ./station { Observer, Work, hourly, on_new_station, on_station, reboot }
+
+with scenarios, Work = Observer {}
+
+fn two_jobs() -> List<Text> { [hourly("log", "catch_up"), hourly("sync", "run_once")] }
+
+fn last_rows(exit_code: Int) -> List<Text> {
+  outcome = run_command("report")
+  expect outcome.exit_code == exit_code
+  outcome.stdout.lines().last_items(2).map(line => line.words().list().join(" "))
+}
+
+test "lists what's owed, and runs nothing" {
+  on_station(two_jobs(), () => {
+    expect run_command("report") == CommandResult {
+      stdout: """
+        The clock says 2027-03-01T09:00:00Z, and is trusted.
+
+        JOB   OWED  SINCE                 NEEDS  STATUS
+        log      3  2027-03-01T06:00:00Z    45s  ready
+        sync     3  2027-03-01T06:00:00Z    15s  ready
+
+        """,
+    }
+
+    expect Work.runs.is_empty()
+  })
+}
+
+test "shows a job that keeps failing, and one that's up to date" {
+  on_station(two_jobs(), () => {
+    Work.broken = Set.of(["log"])
+    for _ in 0..2 { expect run_command("run --for 5m").exit_code == 1 }
+    expect last_rows(0) == [
+      "log 3 2027-03-01T06:00:00Z 45s ready; attempt 2 exited with 1",
+      "sync 0 - - next due 2027-03-01T10:00:00Z",
+    ]
+  })
+}
+
+test "tells a running job from one that a power cut interrupted" {
+  on_station(two_jobs(), () => {
+    _ = start_command("run --for 5m")
+    wait(5s)
+    expect last_rows(0)[0] == "log 3 2027-03-01T06:00:00Z 45s running"
+    reboot(1m)
+    expect last_rows(0)[0] == "log 3 2027-03-01T06:00:00Z 45s ready; attempt 1 was interrupted"
+  })
+}
+
+test "shows what a confirmation would release" {
+  on_station(two_jobs(), () => {
+    reboot(240h)
+    expect run_command("report").stdout.starts_with(
+      "The clock says 2027-03-11T09:00:00Z, but uptime only accounts for 2027-03-01T09:00:00Z."
+    )
+    expect last_rows(3)
+      == ["log 243 2027-03-01T06:00:00Z 1h45s held", "sync 4 2027-03-01T06:00:00Z 15s ready"]
+  })
+}
+
+test "every job is held before the first confirmation" {
+  on_new_station(two_jobs(), () => {
+    expect last_rows(3)
+      == ["log 3 2027-03-01T06:00:00Z 45s held", "sync 3 2027-03-01T06:00:00Z 15s held"]
+  })
+}
+
+test "goes on past a full disk and a damaged file" {
+  on_station(two_jobs(), () => {
+    write_file("/var/lib/chores/jobs/log/progress.json", "")
+    set_disk_fault(:full)
+    rows = last_rows(1)
+    expect rows[0].starts_with("log ? ? ?") and rows[0].contains("is damaged")
+    expect rows[1] == "sync 3 2027-03-01T06:00:00Z 15s held"
+  })
+}
