@@ -9,6 +9,10 @@ import ./store { Store }
 import ./trust { Judgment }
 import ./wording
 
+// There's no way round the claims of `runner.attempt`.
+claim never uses programs except [runner.attempt]
+claim never uses store.Claim.save except [runner.attempt]
+
 // How long a caller has, after a signal, to stop its command and save how that ended.
 const stop_wait = 10s
 

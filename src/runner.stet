@@ -5,7 +5,7 @@ import ./config { Config }
 import ./jobs { Job }
 import ./schedule { Period }
 import ./shell { Ending }
-import ./store { Store }
+import ./store { Claim, Store }
 import ./trust { Allowance, Judgment }
 import ./wording
 
@@ -69,6 +69,8 @@ fn Shift.list_overdue(edit self, judgment: Judgment) -> List<Job> {
 
 // Returns false if the job turned out to be taken, done or held.
 fn Shift.give_turn(edit self, job: Job) -> Bool {
+  proved require job.time_limit <= @time_left
+
   @latest_turn += 1
   tried = attempt(@state, job, @setup.longest_shutdown, @latest_turn) catch e {
     @give_up_on(job, "{e}")
@@ -91,6 +93,40 @@ fn Shift.give_up_on(edit self, job: Job, reason: Str) {
 
 // Claims the job, and runs it for the oldest period that it owes.
 fn attempt(state: Store, job: Job, longest_shutdown: Allowance, turn: Size) -> (Period, Ending)? {
+  // The progress is read, and the clock judged, only once the job is locked.
+  claim before Store.progress_of(_, name) { Store.try_claim(_, name) returned some(_) }
+  claim before Store.check_clock(_, _) { Store.try_claim returned some(_) }
+
+  // A command takes up exactly where the saved progress ends.
+  claim before shell.run(_, covered, _) {
+    last Store.progress_of(_, name) returned saved
+      and name == job.name
+      and covered.start == max(saved.done_until else job.schedule.from, job.schedule.from)
+  }
+
+  // Catch-up and deletion need a clock that isn't ahead, and a period that has ended by it.
+  claim before shell.run(started, covered, _) {
+    if started.deletes or started.schedule.missed is :catch_up {
+      last Store.check_clock returned some(seen)
+        and seen.verdict is not :ahead
+        and covered.end <= seen.clock
+    }
+  }
+
+  // Saved progress moves only to the end of a period whose command succeeded, and never back.
+  claim before Claim.save(_, saving) {
+    last Store.progress_of returned saved
+      and (saving.done_until == saved.done_until
+        or (last shell.run(_, covered, _) returned :succeeded
+          and saving.done_until == covered.end
+          and covered.end >= (saved.done_until else covered.end)))
+  }
+
+  // A success is saved before it's reported.
+  claim if succeeds and result is some((covered, :succeeded)) {
+    last Claim.save(_, saving) returned _ and saving.done_until == covered.end
+  }
+
   held = try state.try_claim(job.name)
   var record = state.progress_of(job.name)
 

@@ -14,6 +14,9 @@ const straggler_wait = 1s
 pub type Ending = succeeded | failed(Text)
 
 pub fn run(job: Job, period: Period, held: Claim) -> Ending {
+  claim if result is :succeeded { last exec.run returned ran and ran.status is :exited(0) }
+  claim before exec.run(timeout: limit) { limit == job.time_limit }
+
   :ok(lock) = Exec.from_file(held.lock.file, 0) else return :failed("couldn't be given its lock")
   options = exec.Start {
     output: :file(held.log_file(), :truncate),

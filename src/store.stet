@@ -30,6 +30,10 @@ pub Damaged is Shown {
 // Returns none if the clock has never been confirmed. The verdict is saved before anyone acts on
 // it, so that a reboot can't hide a jump.
 pub fn Store.check_clock(self, longest_shutdown: Allowance) -> Judgment? {
+  claim if succeeds and result is some(given) {
+    last Anchor.judge returned judged and judged == given and io.save returned _
+  }
+
   _lock = @lock_clock()
   var anchor = try load<Anchor>(@anchor_file())
   judgment = anchor.judge(machine.read(), longest_shutdown)
