@@ -70,8 +70,11 @@ fn load_config(file: Path) -> Config {
 }
 
 fn run_jobs(state: Store, setup: Config, offer: Offer) -> Outcome {
-  (summary, received) =
-    sockets.until_signal([:int, :term, :hup], stop_wait, () => runner.run(state, setup, offer))
+  (summary, received) = sockets.until_signal([:int, :term, :hup], stop_wait, () => {
+    // Ctrl-Z is ignored, since a suspended caller would keep its job locked past any time limit.
+    sockets.receive_signals([:tstp], _ => runner.run(state, setup, offer))
+  })
+
   if received is some(signal) { Signals.exit_with_signal(signal) }
   if summary.judgment?.verdict != :trusted {
     io.print_error("chores: {wording.clock(summary.judgment)}")

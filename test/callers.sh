@@ -40,3 +40,17 @@ END
   exits 0 chores run --for 1m
   has out 'log: done'
 done
+
+# Ctrl-Z doesn't suspend a caller that holds a job.
+rm -f worker
+one_job 1 1m <<'END'
+echo $$ > "$HERE/worker"
+until [ -e "$HERE/go" ]; do sleep 0.1; done
+END
+"$PROGRAM" --jobs jobs.json --state state run --for 1m > out &
+caller=$!
+await test -s worker
+kill -s TSTP $caller
+touch go
+await test -s out
+wait $caller
