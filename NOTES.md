@@ -12,3 +12,20 @@
 4. Only one caller works on a job at a time, even if a caller is killed.
 5. A period counts as completed only if its command succeeded.
 6. A caller starts only jobs that fit in what's left of the time it offered.
+
+## Other rules
+- Overdue jobs take turns, one period each, starting with the one that was started longest ago.
+- A caller passes over a job that another holds, and leaves when there's nothing more that it can start.
+- A caller doesn't retry a job that failed for it. There's no limit on tries by later callers.
+- A command that's stopped gets SIGTERM, and SIGKILL 2 s later. That, and saving state, can take a caller a few seconds past its offer.
+- A command fails if processes that it started are still running a second after it exits. They're killed.
+- Ctrl-C, SIGTERM, SIGHUP and a caller's death all stop its command. `run` ignores Ctrl-Z.
+- A jump doesn't stop a command that's already running.
+- Small steps of the clock add up within a boot, and are a jump once they pass 5 minutes.
+- A shutdown's allowance lasts until the clock is next trusted. So a machine that wakes in 1970 or 2099, and is then set to a believable date, needs no confirmation.
+- Time that the machine was on after a boot's last call counts as part of the shutdown.
+- `report` checks the clock as `run` does, and a jump that it sees is remembered.
+- No command starts unless its start can be saved, so a full state disk stops even the jobs that would free it.
+- A job whose progress is damaged doesn't run until the file is mended or removed. A damaged record of the time stops every job until the next confirmation.
+- Progress goes by a job's name, so a renamed job starts again at `from`. After a change of `from` or `period`, one short period may join the old schedule to the new.
+- Periods have a fixed length, so a day is always 24 hours, and there are no calendar months.
