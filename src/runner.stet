@@ -104,6 +104,11 @@ fn attempt(state: Store, job: Job, longest_shutdown: Allowance, turn: Size) -> (
       and covered.start == max(saved.done_until else job.schedule.from, job.schedule.from)
   }
 
+  // A catch-up job takes one period at a time.
+  claim before shell.run(_, covered, _) {
+    if job.schedule.missed is :catch_up { covered.end - covered.start <= job.schedule.length }
+  }
+
   // Catch-up and deletion need a clock that isn't ahead, and a period that has ended by it.
   claim before shell.run(started, covered, _) {
     if started.deletes or started.schedule.missed is :catch_up {
