@@ -17,7 +17,8 @@
 - Overdue jobs take turns, one period each, starting with the one that was started longest ago.
 - A caller passes over a job that another holds, and leaves when there's nothing more that it can start.
 - A caller doesn't retry a job that failed for it. There's no limit on tries by later callers.
-- A command that's stopped gets SIGTERM, and SIGKILL 2 s later. That, and saving state, can take a caller a few seconds past its offer.
+- An offer runs from the start of the call, and time spent waiting comes out of it. Only a first job that starts within a second may have the whole offer, so that a 3-minute job fits an offer of 3 minutes.
+- A command that's stopped gets SIGTERM, and SIGKILL 2 s later. That, saving state, and waiting up to 10 s at a time for the clock's lock can take a caller past its offer.
 - A command fails if processes that it started are still running a second after it exits. They're killed.
 - Ctrl-C, SIGTERM, SIGHUP and a caller's death all stop its command. `run` ignores Ctrl-Z.
 - A jump doesn't stop a command that's already running.

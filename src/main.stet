@@ -69,10 +69,12 @@ fn load_config(file: Path) -> Config {
   config.parse(contents) catch e { fail BadJobs { message: "{file.display()}: {e}" } }
 }
 
-fn run_jobs(state: Store, setup: Config, offer: Offer) -> Outcome {
+fn run_jobs(state: Store, jobs_file: Path, offer: Offer) -> Outcome {
+  began = Clock.monotonic()
+  setup = load_config(jobs_file)
   (summary, received) = sockets.until_signal([:int, :term, :hup], stop_wait, () => {
     // Ctrl-Z is ignored, since a suspended caller would keep its job locked past any time limit.
-    sockets.receive_signals([:tstp], _ => runner.run(state, setup, offer))
+    sockets.receive_signals([:tstp], _ => runner.run(state, setup, offer, began))
   })
 
   if received is some(signal) { Signals.exit_with_signal(signal) }
@@ -103,7 +105,7 @@ fn perform(options: Options) -> Outcome {
   state = Store { folder: options.state?.path() else "/var/lib/chores" }
   jobs_file: Path = options.jobs?.path() else "/etc/chores.json"
   match options.action {
-    :run(run) => run_jobs(state, load_config(jobs_file), run.offer)
+    :run(run) => run_jobs(state, jobs_file, run.offer)
     :report => print_report(state, load_config(jobs_file))
     :confirm(stated) => confirm_clock(state, stated)
   }

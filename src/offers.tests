@@ -1,5 +1,6 @@
 // How a caller's time is shared among the jobs.
-import server/scenarios { CommandResult, run_command, write_file }
+import sim
+import server/scenarios { CommandResult, run_command, wait, write_file }
 import ./station { Observer, Work, hourly, on_station }
 
 with scenarios, Work = Observer {}
@@ -9,6 +10,30 @@ test "a period starts only if the job's time limit fits in what's left" {
     (offer, periods) = each(("0s", 0), ("14s", 0), ("15s", 1), ("24s", 1), ("26s", 2), ("36s", 3))
     expect run_command("run --for {offer}").exit_code == 0
     expect Work.runs.size == periods
+  })
+}
+
+test "wherever a caller is held up, it then starts nothing that no longer fits" {
+  on_station([hourly("log", "catch_up")], () => {
+    // Without the delay, there would be time for two periods.
+    operation = each(1..=300)
+    (outcome, runs_before_delay) = sim.pause_at_file_operation(
+      operation,
+      1m,
+      () => run_command("run --for 26s"),
+      _ => {
+        started = Work.runs.size
+        wait(12s)
+        started
+      },
+    )
+
+    if operation == 300 { expect runs_before_delay is none }  // So no operation was left out.
+    expect outcome.exit_code == 0
+    expect Work.runs.size == (runs_before_delay else 2)
+
+    // A job that wasn't started after all is left as it was.
+    expect run_command("report").stdout.ends_with("ready\n")
   })
 }
 

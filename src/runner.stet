@@ -1,6 +1,7 @@
 // Spends the time that one caller has offered.
 import io
 import tasks
+import ./budget { Budget }
 import ./config { Config }
 import ./jobs { Job }
 import ./schedule { Period }
@@ -14,18 +15,30 @@ pub data Summary { judgment: Judgment?, has_failures: Bool }
 type Shift {
   state: Store,
   setup: Config,
-  deadline: MonotonicTime,
-  // It's only updated after a command, so that a 3-minute job fits an offer of 3 minutes.
-  time_left: Duration,
+  budget: Budget,
   latest_turn: Size = 0,
   // These wait for the next caller.
   failed: Set<Text> = Set(),
 }
 
+// The job's limit fits in what the clock has just shown to be left of the offer. The first command
+// may have the whole offer, if it starts within a second.
+spec fn has_time_for(job: Job, budget: Budget) -> Bool {
+  is_first = budget.is_first_turn and shell.run never called
+  last Clock.monotonic returned now
+    and (job.time_limit <= budget.offer - (now - budget.began)
+      or (is_first and now - budget.began <= 1s and job.time_limit <= budget.offer))
+}
+
 // Works in rounds, in which each overdue job gets one period, until nothing more can be started.
-pub fn run(state: Store, setup: Config, offer: Duration) -> Summary {
-  var shift = Shift { state, setup, deadline: Clock.monotonic() + offer, time_left: offer }
+pub fn run(state: Store, setup: Config, offer: Duration, began: MonotonicTime) -> Summary {
+  claim before shell.run(job, _, _) { has_time_for(job, Budget { offer, began }) }
+
+  var shift = Shift { state, setup, budget: Budget { offer, began } }
   loop {
+    invariant shift.budget.offer == offer and shift.budget.began == began
+    invariant not shift.budget.is_first_turn or shell.run never called
+
     judgment = state.check_clock(setup.longest_shutdown)
     has_worked = judgment is some(current) and shift.work_round(current)
     if not has_worked or tasks.is_canceled() {
@@ -36,13 +49,20 @@ pub fn run(state: Store, setup: Config, offer: Duration) -> Summary {
 
 // Returns whether it started anything.
 fn Shift.work_round(edit self, judgment: Judgment) -> Bool {
+  claim @budget.offer == old @budget.offer and @budget.began == old @budget.began
+  claim not @budget.is_first_turn or (old @budget.is_first_turn and shell.run never called)
+  claim before shell.run(job, _, _) { has_time_for(job, old @budget) }
+
   var has_worked = false
   for job in @list_overdue(judgment) {
+    invariant @budget.offer == old @budget.offer and @budget.began == old @budget.began
+    invariant not @budget.is_first_turn or (old @budget.is_first_turn and shell.run never called)
+
     if tasks.is_canceled() { break }
-    if job.time_limit > @time_left { continue }
+    if not @budget.fits(job.time_limit, Clock.monotonic()) { continue }
     if @give_turn(job) {
       has_worked = true
-      @time_left = @deadline - Clock.monotonic()
+      @budget.is_first_turn = false
     }
   }
 
@@ -67,12 +87,10 @@ fn Shift.list_overdue(edit self, judgment: Judgment) -> List<Job> {
   overdue.sorted_by(entry => entry.0).map(entry => entry.1)
 }
 
-// Returns false if the job turned out to be taken, done or held.
+// Returns false if the job turned out to be taken, done or held, or no longer fits.
 fn Shift.give_turn(edit self, job: Job) -> Bool {
-  proved require job.time_limit <= @time_left
-
   @latest_turn += 1
-  tried = attempt(@state, job, @setup.longest_shutdown, @latest_turn) catch e {
+  tried = attempt(@state, job, @setup.longest_shutdown, @budget, @latest_turn) catch e {
     @give_up_on(job, "{e}")
     return true
   }
@@ -92,7 +110,13 @@ fn Shift.give_up_on(edit self, job: Job, reason: Str) {
 }
 
 // Claims the job, and runs it for the oldest period that it owes.
-fn attempt(state: Store, job: Job, longest_shutdown: Allowance, turn: Size) -> (Period, Ending)? {
+fn attempt(
+  state: Store,
+  job: Job,
+  longest_shutdown: Allowance,
+  budget: Budget,
+  turn: Size,
+) -> (Period, Ending)? {
   // The progress is read, and the clock judged, only once the job is locked.
   claim before Store.progress_of(_, name) { Store.try_claim(_, name) returned some(_) }
   claim before Store.check_clock(_, _) { Store.try_claim returned some(_) }
@@ -133,15 +157,22 @@ fn attempt(state: Store, job: Job, longest_shutdown: Allowance, turn: Size) -> (
   }
 
   held = try state.try_claim(job.name)
-  var record = state.progress_of(job.name)
+  found = state.progress_of(job.name)
 
   // The clock may have jumped during the previous command.
   judgment = try state.check_clock(longest_shutdown)
-  period = try job.next_period(record.done_until, judgment)
+  period = try job.next_period(found.done_until, judgment)
 
   // If the disk can't be written, it's better to find out before the work than after it.
+  var record = copy found
   record.start(turn)
   held.save(record)
+
+  // The clock's lock or a slow disk may have used up the offer, so this comes after every wait.
+  if not budget.fits(job.time_limit, Clock.monotonic()) {
+    as_cleanup(() => held.save(found))
+    return none
+  }
 
   ending = shell.run(job, period, held)
   match ending {

@@ -27,7 +27,7 @@ trap 'touch "$HERE/warned"' TERM
 setsid sh -c 'trap "" TERM; echo $$ > "$HERE/worker"; exec sleep 60' 3<&- &
 wait
 END
-  "$PROGRAM" --jobs jobs.json --state state run --for 1m 2> /dev/null &
+  "$PROGRAM" --jobs jobs.json --state state run --for 2m 2> /dev/null &
   caller=$!
   await test -s worker
   kill -s $signal $caller
@@ -37,9 +37,19 @@ END
   wait $caller || true
 
   echo true > job.sh
-  exits 0 chores run --for 1m
+  exits 0 chores run --for 2m
   has out 'log: done'
 done
+
+# Time spent waiting for the clock's lock comes out of the offer.
+echo true | one_job 1 3s
+flock state/clock sh -c 'touch locked; sleep 5' &
+await test -e locked
+exits 0 chores run --for 3s
+[ ! -s out ] || die "after its offer had run out: $(cat out)"
+wait
+exits 0 chores run --for 1m
+has out 'log: done'
 
 # Ctrl-Z doesn't suspend a caller that holds a job.
 rm -f worker
@@ -47,7 +57,7 @@ one_job 1 1m <<'END'
 echo $$ > "$HERE/worker"
 until [ -e "$HERE/go" ]; do sleep 0.1; done
 END
-"$PROGRAM" --jobs jobs.json --state state run --for 1m > out &
+"$PROGRAM" --jobs jobs.json --state state run --for 2m > out &
 caller=$!
 await test -s worker
 kill -s TSTP $caller

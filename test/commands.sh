@@ -10,22 +10,22 @@ echo "$CHORE_NAME has $(($(date -d "$CHORE_END" +%s) - $(date -d "$CHORE_START" 
 echo "input: [$(cat)]" >&2
 touch made
 END
-echo "the caller's" | exits 0 chores run --for 1m
+echo "the caller's" | exits 0 chores run --for 2m
 has $log 'log has 3600 s'
 has $log 'input: []'
 [ -e state/jobs/log/work/made ]
 
 echo 'exit 7' | one_job 1 1m
-exits 1 chores run --for 1m
+exits 1 chores run --for 2m
 has out 'exited with 7'
 
 # Exiting with 0 when it's told to stop isn't a success, and ignoring that doesn't help.
 for handler in 'exit 0' ''; do
   echo "trap '$handler' TERM; sleep 60 & wait" | one_job 1 1s
-  exits 1 chores run --for 1m
+  exits 1 chores run --for 2m
   has out 'was stopped at its time limit'
 done
 
 echo 'setsid sleep 60 &' | one_job 1 1m
-exits 1 chores run --for 1m
+exits 1 chores run --for 2m
 has out 'left processes running'
