@@ -1,6 +1,6 @@
 // What runs when the machine is switched off, and when its clock jumps.
 import server/scenarios { move_clock, run_command, start_command, wait, write_file }
-import ./station { Observer, Work, hourly, on_new_station, on_station, reboot }
+import ./station { Observer, Work, hourly, jobs_file, on_new_station, on_station, reboot }
 
 with scenarios, Work = Observer {}
 
@@ -68,6 +68,19 @@ test "after a long shutdown, catch-up and deletion wait for a confirmation" {
     expect run_command("confirm 2027-03-21T09:00:00Z").exit_code == 0
     expect offer(0)[..3]
       == ["prune 03-01T09 03-21T09", "log 03-01T09 03-01T10", "sync 03-01T10 03-21T09"]
+  })
+}
+
+test "the jobs file says how long a shutdown may be" {
+  with_nothing_owed(() => {
+    // Both shutdowns would get the opposite verdict from the default of 3 days.
+    (longest, shutdown, is_believed) = each(("1h", 2h, false), ("5d", 100h, true))
+    write_file("/etc/chores.json", jobs_file(one_of_each(), longest))
+    reboot(shutdown)
+
+    exit_code = if is_believed { 0 } else { 3 }
+    if each(false, true) { expect run_command("report").exit_code == exit_code }
+    expect offer(exit_code).has("log 03-01T09 03-01T10") == is_believed
   })
 }
 

@@ -13,6 +13,11 @@ import ./wording
 claim never uses programs except [runner.attempt]
 claim never uses store.Claim.save except [runner.attempt]
 
+// Every verdict on the clock goes by the `longest_shutdown` that was read from the jobs file.
+claim before trust.Anchor.judge(_, _, longest) {
+  any config.parse(_) returned setup { longest == setup.longest_shutdown }
+}
+
 // How long a caller has, after a signal, to stop its command and save how that ended.
 const stop_wait = 10s
 

@@ -57,12 +57,15 @@ pub fn hourly(name: Str, missed: Str, deletes: Bool = false, time_limit: Str = "
     .finish()
 }
 
+pub fn jobs_file(jobs: [Text], longest_shutdown: Str = "3d") -> Text {
+  `{"longest_shutdown": "` + longest_shutdown + `", "jobs": [` + jobs.join(",") + "]}"
+}
+
 pub fn on_new_station(jobs: [Text], scene: fn()) {
-  listing = `{"jobs": [` + jobs.join(",") + "]}"
   scenarios.run(
     main.main,
     autostart: false,
-    files: [(boot_id_file, "boot"), ("/etc/chores.json", listing)],
+    files: [(boot_id_file, "boot"), ("/etc/chores.json", jobs_file(jobs))],
     other_programs: _ => shell(),
     scene,
   )
