@@ -1,7 +1,8 @@
 // Several callers at once, and callers that are cut short.
+import io
 import sim
 import tasks
-import server/scenarios { read_file, run_command, start_command, wait }
+import server/scenarios { main_host, move_clock, run_command, start_command, wait }
 import ./station { Observer, Work, hourly, on_station, reboot }
 
 with scenarios, Work = Observer {}
@@ -27,6 +28,59 @@ test "however three callers interleave, each period runs once, alone and in orde
     expect not Work.has_overlap
     expect Work.runs.filter(line => line.starts_with("log")) == owed
     expect Work.runs.size == 4
+  })
+}
+
+// Pauses a report before each of its file operations in turn. Meanwhile the clock jumps this far,
+// and the command begins. Returns the command's exit code, or none once the report has no more
+// operations.
+fn overtake_report(jump: Duration, command: Str) -> Int? {
+  operation = each(1..=80)
+  (_, overtaker) = sim.pause_at_file_operation(
+    operation,
+    1m,
+    () => run_command("report"),
+    _ => {
+      move_clock(jump)
+      process = start_command(command)
+      wait(1s)
+      process
+    },
+  )
+
+  if operation == 80 { expect overtaker is none }  // So no operation was left out.
+  (try overtaker).wait_for_exit(1m) else panic("the command hung")
+}
+
+test "a slow caller can't save an old record over a confirmation" {
+  on_station([hourly("log", "catch_up")], () => {
+    reboot(240h)
+    exit_code = overtake_report(0s, "confirm 2027-03-11T09:00:00Z") else return
+    expect exit_code == 0
+    expect run_command("run --for 15s").exit_code == 0
+    expect Work.runs == owed[..1]
+  })
+}
+
+test "a slow caller can't save an old record over a jump" {
+  on_station([hourly("log", "catch_up")], () => {
+    exit_code = overtake_report(5h, "report") else return
+    expect exit_code == 3
+
+    // If the jump were lost, it would now pass for a shutdown.
+    reboot(1m)
+    expect run_command("run --for 5m").exit_code == 3
+    expect Work.runs.is_empty()
+  })
+}
+
+test "a caller that hangs with the clock's lock holds up others for only 10 s" {
+  on_station([hourly("log", "catch_up")], () => {
+    _lock = main_host().run_function(() => io.lock("/var/lib/chores/clock/"))
+    caller = start_command(each("run --for 5m", "report", "confirm 2027-03-01T09:00:00Z"))
+    expect caller.wait_for_exit(9s) is none
+    expect caller.wait_for_exit(2s) == 1
+    expect Work.runs.is_empty()
   })
 }
 

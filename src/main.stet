@@ -13,6 +13,16 @@ import ./wording
 claim never uses programs except [runner.attempt]
 claim never uses store.Claim.save except [runner.attempt]
 
+// Only a check or a confirmation changes the record of the time, and only a person confirms.
+claim never uses io.save except [store.Claim.save, store.ClockLock.save]
+claim never uses store.ClockLock.save except [Store.check_clock, Store.confirm_clock]
+
+claim before Store.confirm_clock(_, stated) {
+  any cli.read<Options>(_, _, _, _, _) returned options {
+    options.action is :confirm(time) and time == stated
+  }
+}
+
 // Every verdict on the clock goes by the `longest_shutdown` that was read from the jobs file.
 claim before trust.Anchor.judge(_, _, longest) {
   any config.parse(_) returned setup { longest == setup.longest_shutdown }

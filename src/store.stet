@@ -30,30 +30,63 @@ pub Damaged is Shown {
 // Returns none if the clock has never been confirmed. The verdict is saved before anyone acts on
 // it, so that a reboot can't hide a jump.
 pub fn Store.check_clock(self, longest_shutdown: Allowance) -> Judgment? {
+  // The record and the machine are read under the same lock that the record is saved under.
+  claim Store.lock_clock.calls.size <= 1
+  claim before machine.read() { Store.lock_clock returned _ }
+
+  // It judges the saved record by what the machine says, and saves the record that results.
   claim if succeeds and result is some(given) {
-    last Anchor.judge returned judged and judged == given and io.save returned _
+    last ClockLock.load returned some(found)
+      and last machine.read returned reading
+      and last ClockLock.save(_, saved) returned _
+      and (saved, given) == trust.judged(found, reading, longest_shutdown)
   }
 
-  _lock = @lock_clock()
-  var anchor = try load<Anchor>(@anchor_file())
+  claim if succeeds and result is none { last ClockLock.load returned none }
+
+  held = @lock_clock()
+  var anchor = try held.load()
   judgment = anchor.judge(machine.read(), longest_shutdown)
-  io.save(@anchor_file(), json.encode(anchor))
+  held.save(anchor)
   judgment
 }
 
 pub fn Store.confirm_clock(self, stated: Moment) {
-  _lock = @lock_clock()
+  claim before machine.read() { Store.lock_clock returned _ }
+  claim before ClockLock.save(_, saving) {
+    last machine.read returned reading and trust.confirm(reading, stated) == saving
+  }
+
+  claim if succeeds { ClockLock.save returned _ }
+
+  held = @lock_clock()
   reading = machine.read()
   anchor = trust.confirm(reading, stated) else fail WrongTime { clock: reading.clock }
-  io.save(@anchor_file(), json.encode(anchor))
+  held.save(anchor)
 }
 
-fn Store.lock_clock(self) -> io.Lock {
-  io.make_folders("{@folder}/clock")
-  io.lock("{@folder}/clock/", clock_lock_wait)
+// The sole right to read and save the anchor, until it's dropped.
+type ClockLock { anchor_file: Path, lock: io.Lock }
+
+fn Store.lock_clock(self) -> ClockLock {
+  claim before io.lock(shared: is_shared) { not is_shared }
+
+  folder: Path = "{@folder}/clock"
+  io.make_folders(folder)
+  ClockLock { anchor_file: "{folder}/anchor.json", lock: io.lock("{folder}/", clock_lock_wait) }
 }
 
-fn Store.anchor_file(self) -> Path { "{@folder}/clock/anchor.json" }
+fn ClockLock.load(self) -> Anchor? { load<Anchor>(@anchor_file) }
+
+fn ClockLock.save(self, anchor: Anchor) {
+  claim if succeeds {
+    last io.save(_, contents, is_durable) returned _
+      and is_durable
+      and json.spells(contents, anchor)
+  }
+
+  io.save(@anchor_file, json.encode(anchor))
+}
 
 // Another caller may change this at any time, unless you hold the job's Claim.
 pub fn Store.progress_of(self, job: Str) -> Progress {

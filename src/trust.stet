@@ -85,7 +85,7 @@ fn verdict_on(lead: Duration, allowance: Duration) -> Verdict {
   if lead > allowance + tolerance { :ahead } else if lead < -tolerance { :behind } else { :trusted }
 }
 
-spec fn judged(start: Anchor, reading: Reading, longest: Allowance) -> (Anchor, Judgment) {
+pub spec fn judged(start: Anchor, reading: Reading, longest: Allowance) -> (Anchor, Judgment) {
   var anchor = start
   judgment = anchor.judge(reading, longest)
   (anchor, judgment)
