@@ -93,6 +93,22 @@ test "a reboot doesn't pass a jump off as a shutdown" {
   })
 }
 
+test "after a jump is put back or confirmed, an ordinary shutdown holds nothing" {
+  with_nothing_owed(() => {
+    move_clock(5h)
+    expect offer(3) == ["sync 03-01T09 03-01T10"]
+    if each(false, true) {
+      expect run_command("confirm 2027-03-01T14:00:00Z").exit_code == 0
+    } else {
+      move_clock(-5h)
+      expect offer(0).is_empty()
+    }
+
+    reboot(2h)
+    expect offer(0).has("log 03-01T09 03-01T10")
+  })
+}
+
 test "a visit to the wrong year does no lasting harm" {
   with_nothing_owed(() => {
     reboot(year * 70)

@@ -91,6 +91,18 @@ pub spec fn judged(start: Anchor, reading: Reading, longest: Allowance) -> (Anch
   (anchor, judgment)
 }
 
+// Once the clock is trusted, nothing from before is held against it: a shutdown of a believable
+// length needs no confirmation.
+pub proof fn a_jump_is_forgotten(start: Anchor, first: Reading, next: Reading, longest: Allowance) {
+  claim {
+    (anchor, before) = judged(start, first, longest)
+    (_, after) = judged(anchor, next, longest)
+    time_off = next.clock - anchor.count_to(next)
+    is_ordinary = next.boot_id != first.boot_id and 0s <= time_off <= longest
+    if before.verdict is :trusted and is_ordinary { after.verdict is :trusted }
+  }
+}
+
 // Neither waiting nor a reboot confirms a jump: it stands for as long as the clock keeps its lead.
 pub proof fn a_jump_stands(start: Anchor, first: Reading, next: Reading, longest: Allowance) {
   claim {

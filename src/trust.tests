@@ -51,6 +51,13 @@ test "neither waiting nor a reboot confirms a jump" {
   expect anchor.sees("d", 1m, day * 31 + 9m) == :ahead
 }
 
+test "once a jump is put right, the next shutdown is believed" {
+  var anchor = confirmed()
+  expect anchor.sees("a", 1h, day) == :ahead
+  expect anchor.sees("a", 2h, 1h) == :trusted
+  expect anchor.sees("b", 1m, day) == :trusted
+}
+
 test "a machine that wakes with a wild date is trusted once that's corrected" {
   var anchor = confirmed()
   (wild, expected) = each((day * -9000, Verdict.behind), (day * 9000, Verdict.ahead))
