@@ -35,7 +35,7 @@ pub Anchor is Json { is_saved = true }
 // Trusts the clock, if it agrees with the time that a person has read from another source.
 pub fn confirm(reading: Reading, stated: Moment) -> Anchor? {
   claim (result is not none) == ((reading.clock - stated).abs() <= 5m)
-  claim if result is some(anchor) { anchor.count_to(reading) == reading.clock }
+  claim if result is some(anchor) { counted_time(anchor, reading) == reading.clock }
 
   if (reading.clock - stated).abs() > tolerance { return none }
   Anchor { boot_id: reading.boot_id, uptime: reading.uptime, counted: reading.clock }
@@ -46,7 +46,7 @@ pub fn Anchor.judge(edit self, reading: Reading, longest_shutdown: Allowance) ->
   claim result.clock == reading.clock
 
   // A lead over the counted time is a jump, unless a shutdown can explain it.
-  spec lead = reading.clock - (old self).count_to(reading)
+  spec lead = reading.clock - counted_time(old self, reading)
   spec was_on = old (reading.boot_id == @boot_id and not @has_unmeasured_shutdown)
   claim if lead > longest_shutdown + 5m { result.verdict is :ahead }
   claim if lead > 5m and was_on { result.verdict is :ahead }
@@ -54,7 +54,10 @@ pub fn Anchor.judge(edit self, reading: Reading, longest_shutdown: Allowance) ->
   claim if lead.abs() <= 5m { result.verdict is :trusted }
 
   // A doubted clock never leaks into the counted time, and small steps don't add up unseen.
-  claim if was_on or result.verdict is not :trusted { @counted == (old self).count_to(reading) }
+  claim if was_on or result.verdict is not :trusted { @counted == counted_time(old self, reading) }
+
+  // The next count goes on from this one.
+  claim result.counted == @counted and counted_time(self, reading) == @counted
 
   // A shutdown can't explain a jump that was seen before it.
   if reading.boot_id != @boot_id and not @has_jumped { @has_unmeasured_shutdown = true }
@@ -85,10 +88,52 @@ fn verdict_on(lead: Duration, allowance: Duration) -> Verdict {
   if lead > allowance + tolerance { :ahead } else if lead < -tolerance { :behind } else { :trusted }
 }
 
+// The last counted time, plus the time that the machine is known to have been on since. The claims
+// use this and not `count_to`, so that a slip there can't change what they say.
+spec fn counted_time(anchor: Anchor, reading: Reading) -> Moment {
+  already_counted = if reading.boot_id == anchor.boot_id { anchor.uptime } else { 0s }
+  anchor.counted + (reading.uptime - already_counted)
+}
+
 pub spec fn judged(start: Anchor, reading: Reading, longest: Allowance) -> (Anchor, Judgment) {
   var anchor = start
   judgment = anchor.judge(reading, longest)
   (anchor, judgment)
+}
+
+// Linux can't report anything near these limits, beyond which a sum of times would be clamped.
+spec fn is_possible(reading: Reading) -> Bool {
+  year = 24h * 365
+  0s <= reading.uptime <= year * 1000 and (reading.clock - Moment.epoch()).abs() <= year * 10_000
+}
+
+// This lemma and the next say what a jump is from the machine's readings alone, with no count.
+// Within a boot, the clock has to keep pace with uptime, whatever another caller saw in between.
+pub proof fn a_jump_within_a_boot(
+  first: Reading,
+  between: Reading,
+  last: Reading,
+  longest: Allowance,
+) {
+  require is_possible(first), is_possible(between), is_possible(last)
+  require first.boot_id == between.boot_id, between.boot_id == last.boot_id
+  claim if confirm(first, first.clock) is some(confirmed) {
+    (anchor, _) = judged(confirmed, between, longest)
+    (_, seen) = judged(anchor, last, longest)
+    gain = (last.clock - first.clock) - (last.uptime - first.uptime)
+    (seen.verdict is :ahead) == (gain > 5m) and (seen.verdict is :behind) == (gain < -5m)
+  }
+}
+
+// Across a shutdown, what matters is how long the machine seems to have been off.
+pub proof fn a_jump_across_a_shutdown(first: Reading, next: Reading, longest: Allowance) {
+  require is_possible(first), is_possible(next), first.boot_id != next.boot_id
+  claim if confirm(first, first.clock) is some(confirmed) {
+    (_, seen) = judged(confirmed, next, longest)
+    time_off = (next.clock - next.uptime) - first.clock
+    (seen.verdict is :ahead) == (time_off > longest + 5m)
+      and (seen.verdict is :behind) == (time_off < -5m)
+  }
 }
 
 // Once the clock is trusted, nothing from before is held against it: a shutdown of a believable
@@ -97,7 +142,7 @@ pub proof fn a_jump_is_forgotten(start: Anchor, first: Reading, next: Reading, l
   claim {
     (anchor, before) = judged(start, first, longest)
     (_, after) = judged(anchor, next, longest)
-    time_off = next.clock - anchor.count_to(next)
+    time_off = next.clock - counted_time(anchor, next)
     is_ordinary = next.boot_id != first.boot_id and 0s <= time_off <= longest
     if before.verdict is :trusted and is_ordinary { after.verdict is :trusted }
   }
@@ -108,7 +153,7 @@ pub proof fn a_jump_stands(start: Anchor, first: Reading, next: Reading, longest
   claim {
     (anchor, jump) = judged(start, first, longest)
     (_, later) = judged(anchor, next, longest)
-    keeps_lead = next.clock - anchor.count_to(next) >= jump.clock - jump.counted
+    keeps_lead = next.clock - counted_time(anchor, next) >= jump.clock - jump.counted
     if jump.verdict is :ahead and keeps_lead { later.verdict is :ahead }
   }
 }
