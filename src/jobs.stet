@@ -40,6 +40,15 @@ pub fn Job.next_period(self, done_until: Moment?, judgment: Judgment) -> Period?
     result == @schedule.next_owed(done_until, judgment.clock)
   }
 
+  // A clock that's behind stops a sensitive job where it is, and doesn't slow any other.
+  claim if judgment.verdict is :behind {
+    is_sensitive = @deletes or @schedule.missed is :catch_up
+    result == @schedule.next_owed(
+      done_until,
+      if is_sensitive { judgment.clock } else { judgment.counted },
+    )
+  }
+
   // However wild a jump is, it uses up at most one period of the future.
   claim if judgment.verdict is :ahead and result is some(period) {
     period.end <= judgment.counted + @schedule.length

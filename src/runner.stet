@@ -121,6 +121,12 @@ fn attempt(
   claim before Store.progress_of(_, name) { Store.try_claim(_, name) returned some(_) }
   claim before Store.check_clock(_, _) { Store.try_claim returned some(_) }
 
+  // It runs this job's command, at most once, and only after saving that it has started.
+  claim shell.run.calls.size <= 1
+  claim before shell.run(started, _, _) {
+    started == job and last Claim.save(_, saving) returned _ and saving.status is :started
+  }
+
   // A command takes up exactly where the saved progress ends.
   claim before shell.run(_, covered, _) {
     last Store.progress_of(_, name) returned saved
@@ -151,7 +157,13 @@ fn attempt(
           and covered.end >= (saved.done_until else covered.end)))
   }
 
-  // A success is saved before it's reported.
+  // A success is always saved, unless the save fails, and before it's reported.
+  claim if succeeds {
+    after shell.run(_, covered, _) returned :succeeded {
+      last Claim.save(_, saving) returned _ and saving.done_until == covered.end
+    }
+  }
+
   claim if succeeds and result is some((covered, :succeeded)) {
     last Claim.save(_, saving) returned _ and saving.done_until == covered.end
   }

@@ -14,6 +14,13 @@ pub data Schedule { from: Moment, length: Length, missed: Missed }
 // The time that one run of a job covers. It includes `start` but not `end`.
 pub data Period { start: Moment, end: Moment }
 
+// Sums of times are clamped a little after this, in the year 20,000 or so.
+const end_of_time = Moment.epoch() + 24h * 365 * 18_000
+
+spec fn Schedule.is_boundary(self, at: Moment) -> Bool {
+  (at.micros() - @from.micros()) % @length.micros() == 0
+}
+
 // Returns what the job's next run has to cover, or none if nothing is owed at `now`.
 pub fn Schedule.next_owed(self, done_until: Moment?, now: Moment) -> Period? {
   claim (result is not none) == (@next_due(done_until) <= now)
@@ -29,6 +36,11 @@ pub fn Schedule.next_owed(self, done_until: Moment?, now: Moment) -> Period? {
   // One run is enough for any other job.
   claim if result is some(period) and @missed is :run_once { now - period.end < @length }
 
+  // A period isn't empty, and doesn't end early.
+  claim if result is some(period) and now < end_of_time {
+    period.start < period.end and @is_boundary(period.end)
+  }
+
   due = @next_due(done_until)
   if now < due { return none }
   end = match @missed {
@@ -41,7 +53,10 @@ pub fn Schedule.next_owed(self, done_until: Moment?, now: Moment) -> Period? {
 
 // Returns when the oldest period that isn't done ends.
 pub fn Schedule.next_due(self, done_until: Moment?) -> Moment {
-  claim result - max(done_until else @from, @from) <= @length
+  // It's the first boundary after the job's progress.
+  spec resumes = max(done_until else @from, @from)
+  claim result - resumes <= @length
+  claim if result < end_of_time { result > resumes and @is_boundary(result) }
 
   @from + (@resume_at(done_until) - @from).round_down(@length) + @length
 }

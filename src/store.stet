@@ -79,17 +79,20 @@ fn Store.lock_clock(self) -> ClockLock {
 fn ClockLock.load(self) -> Anchor? { load<Anchor>(@anchor_file) }
 
 fn ClockLock.save(self, anchor: Anchor) {
-  claim if succeeds {
-    last io.save(_, contents, is_durable) returned _
-      and is_durable
-      and json.spells(contents, anchor)
-  }
+  claim if succeeds { is_saved(anchor) }
 
   io.save(@anchor_file, json.encode(anchor))
 }
 
 // Another caller may change this at any time, unless you hold the job's Claim.
 pub fn Store.progress_of(self, job: Str) -> Progress {
+  // A job starts afresh only if its file is missing, and not if it's damaged or can't be read.
+  claim if succeeds {
+    (last io.read returned contents and json.decode_saved<Progress>(contents) == result)
+      or (any io.read(_, _) failed problem { problem.reason is :missing }
+        and result.done_until is none)
+  }
+
   load<Progress>("{@job_folder(job)}/progress.json") else Progress.new()
 }
 
@@ -98,6 +101,8 @@ pub type Claim { folder: Path, pub readonly lock: io.Lock }
 
 // Returns none if another caller is working on the job.
 pub fn Store.try_claim(self, job: Str) -> Claim? {
+  claim before io.lock(shared: is_shared) { not is_shared }
+
   folder = @job_folder(job)
   io.make_folders("{folder}/work")
   lock = io.lock("{folder}/", 0s) catch io.Error { reason: :busy, .. } { return none }
@@ -105,6 +110,8 @@ pub fn Store.try_claim(self, job: Str) -> Claim? {
 }
 
 pub fn Claim.save(self, record: Progress) {
+  claim if succeeds { is_saved(record) }
+
   io.save("{@folder}/progress.json", json.encode(record))
 }
 
@@ -112,6 +119,11 @@ pub fn Claim.log_file(self) -> Path { "{@folder}/output.log" }
 pub fn Claim.work_folder(self) -> Path { "{@folder}/work" }
 
 fn Store.job_folder(self, job: Str) -> Path { "{@folder}/jobs/{job}" }
+
+// The latest save wrote this value, and will outlast a power cut.
+spec fn is_saved<T: Json>(value: T) -> Bool {
+  last io.save(_, contents, is_durable) returned _ and is_durable and json.spells(contents, value)
+}
 
 // A damaged file mustn't pass for a missing one, or its job would start over.
 fn load<T: Json + Owned>(file: Path) -> T? {
