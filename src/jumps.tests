@@ -59,6 +59,15 @@ test "a short shutdown is caught up without a confirmation" {
   })
 }
 
+test "a machine that had been on for a long time is trusted after a reboot" {
+  with_nothing_owed(() => {
+    wait(2h, jumps: 1)
+    expect offer(0).size == 4
+    reboot(1m)
+    expect offer(0).is_empty()
+  })
+}
+
 test "after a long shutdown, catch-up and deletion wait for a confirmation" {
   with_nothing_owed(() => {
     reboot(24h * 20)

@@ -2,7 +2,8 @@
 import json
 import system
 import tasks
-import server/scenarios { move_clock, power_loss, read_file, run_command, write_file }
+import unix
+import server/scenarios { main_host, move_clock, power_loss, read_file, run_command, write_file }
 import ./main
 
 const boot_id_file = "/proc/sys/kernel/random/boot_id"
@@ -10,6 +11,8 @@ const boot_id_file = "/proc/sys/kernel/random/boot_id"
 pub port Work {
   begin(job: Str, period: Str) -> Bool
   end(job: Str)
+  boot(nanoseconds: Int)
+  booted_at() -> Int
 }
 
 // Watches the commands from outside the machine, so it forgets nothing in a power cut.
@@ -18,6 +21,7 @@ pub shared type Observer {
   pub running: Set<Text> = Set(),
   pub has_overlap: Bool = false,
   pub broken: Set<Text> = Set(),
+  pub latest_boot: Int = 0,
 }
 
 pub Observer is Work {
@@ -28,6 +32,30 @@ pub Observer is Work {
   }
 
   fn end(edit self, job: Str) { @running.swap_remove(job) }
+
+  fn boot(edit self, nanoseconds: Int) {
+    @latest_boot = nanoseconds
+    @running = Set()
+  }
+
+  fn booted_at(self) -> Int { @latest_boot }
+}
+
+// A simulated power loss doesn't reset the machine's uptime, as a real one does. So the station
+// notes when it booted, and this takes that off.
+type Kernel {}
+
+Kernel is Process {
+  forward pid, user, group, identity, groups, is_alive, resource_limit, priority, host_name
+  forward program_name, program_path, system, uname, cpu_count, cpus, resource_usage
+
+  fn read_clock(self, which: unix.SystemClock) -> Int {
+    Process.read_clock(which) - if which is :since_boot { Work.booted_at() } else { 0 }
+  }
+}
+
+fn chores() -> u8 {
+  with Process = Kernel {} { main.main() }
 }
 
 // Turns 2027-03-01T06:00:00Z into 03-01T06.
@@ -63,7 +91,7 @@ pub fn jobs_file(jobs: [Text], longest_shutdown: Str = "3d") -> Text {
 
 pub fn on_new_station(jobs: [Text], scene: fn()) {
   scenarios.run(
-    main.main,
+    chores,
     autostart: false,
     files: [(boot_id_file, "boot"), ("/etc/chores.json", jobs_file(jobs))],
     other_programs: _ => shell(),
@@ -81,6 +109,7 @@ pub fn on_station(jobs: [Text], scene: fn()) {
 
 pub fn reboot(clock_change: Duration) {
   power_loss()
+  Work.boot(main_host().run_function(() => Process.read_clock(:since_boot)))
   move_clock(clock_change)
   write_file(boot_id_file, "re{read_file(boot_id_file) else panic("no boot id")}")
 }

@@ -1,0 +1,144 @@
+// Generated histories of the station, judged by a model of the rules in NOTES.md.
+import time
+import server/scenarios { main_host, move_clock, run_command, start_command, wait, write_file }
+import ./station { Observer, Work, hourly, jobs_file, on_station, reboot }
+
+with scenarios, Work = Observer {}
+
+const longest_shutdown = 6h
+const names: List<Text> = ["log", "prune", "sync"]
+
+// These are whole hours, so the model can ignore the tolerance of 5 minutes.
+table Change | by: Duration {
+  far_back   | -9h
+  back       | -2h
+  forward    | 2h
+  far_ahead  | 9h
+}
+
+type Event = nothing | idle | set_clock(Change) | shutdown(Change) | confirmation | fault | repair
+
+// Each event may be followed by a call, or else nobody sees it until later.
+type Call = nobody | report | run | run_until_power_cut
+type History = List<(Event, Call)> where it.size <= 10
+
+type Model {
+  // How much the clock has gained that no uptime accounts for.
+  lead: Duration = 0s,
+  // How long the machine has been on since its last call.
+  unseen: Duration = 0s,
+  is_after_shutdown: Bool = false,
+  has_jumped: Bool = false,
+  // The hour up to which each job has succeeded.
+  done: Map<Text, Int> = Map.of(names, name => (copy name, 6)),
+}
+
+fn clock() -> Moment { main_host().run_function(() => Clock.now()) }
+
+// Hours are counted from the start of March.
+fn hour_of(at: Moment) -> Int { (at - parse_time("2027-03-01T00:00:00Z")) / 1h }
+fn parse_time(text: Str) -> Moment { time.parse(text) else panic("not a time") }
+
+fn Model.shut_down(edit self, clock_change: Duration) {
+  reboot(clock_change)
+  @lead += clock_change + replace(edit @unseen, 0s)
+  if not @has_jumped { @is_after_shutdown = true }
+}
+
+fn Model.trust_clock(edit self) { self = Model { done: @done } }
+
+fn Model.apply(edit self, event: Event) {
+  match event {
+    :nothing => {}
+    :idle => {
+      wait(1h, jumps: 1)
+      @unseen += 1h
+    }
+    :set_clock(change) => {
+      move_clock(change.by)
+      @lead += change.by
+    }
+    :shutdown(change) => @shut_down(change.by)
+    :confirmation => {
+      expect run_command("confirm {clock()}").exit_code == 0
+      @trust_clock()
+    }
+    :fault => Work.broken = Set.of(["log", "sync"])
+    :repair => Work.broken = Set()
+  }
+}
+
+// Returns whether a caller should trust the clock now, and whether it should find it ahead.
+fn Model.look_at_clock(edit self) -> (Bool, Bool) {
+  @unseen = 0s
+  is_ahead = @lead > if @is_after_shutdown { longest_shutdown } else { 0s }
+  is_trusted = @lead >= 0s and not is_ahead
+  if is_ahead { @has_jumped = true }
+  if is_trusted { @trust_clock() }
+  (is_trusted, is_ahead)
+}
+
+fn Model.check_runs(edit self, is_ahead: Bool, was_cut_short: Bool) {
+  for line in Work.runs {
+    [name, from, to] = line.words().list() else panic("not a run")
+    start = hour_of(parse_time("2027-{from}:00:00Z"))
+    end = hour_of(parse_time("2027-{to}:00:00Z"))
+
+    // Nothing is repeated, left out or out of order.
+    expect start == @done[name] and end > start
+    if name == "log" { expect end == start + 1 }
+    if name != "sync" { expect not is_ahead and end <= hour_of(clock()) }
+    if not was_cut_short and not Work.broken.has(name) { @done[name] = end }
+  }
+}
+
+fn Model.check(edit self, call: Call) {
+  if call is :nobody { return }
+  (is_trusted, is_ahead) = @look_at_clock()
+  exit_code = if is_trusted { 0 } else { 3 }
+  Work.runs = []
+  match call {
+    :nobody | :report => expect run_command("report").exit_code == exit_code
+    :run => {
+      began = hour_of(clock())
+      outcome = run_command("run --for 1h")
+      has_failed = Work.runs.any(line => Work.broken.has(line.cut(' ').0))
+      expect outcome.exit_code == if has_failed { 1 } else { exit_code }
+      @check_runs(is_ahead, was_cut_short: false)
+
+      // Running nothing would keep every rule, so the work also has to get done.
+      if is_trusted {
+        expect names.all(name => Work.broken.has(name) or @done[name] >= began)
+      }
+    }
+    :run_until_power_cut => {
+      _ = start_command("run --for 1h")
+      wait(5s)
+      @shut_down(0s)
+      @check_runs(is_ahead, was_cut_short: true)
+    }
+  }
+}
+
+test "the rules hold through any history of shutdowns, jumps and failures" (history: History) {
+  set_time_limit(120s)
+  on_station([], () => {
+    jobs = [
+      hourly("log", "catch_up"),
+      hourly("prune", "run_once", deletes: true),
+      hourly("sync", "run_once"),
+    ]
+    write_file("/etc/chores.json", jobs_file(jobs, "{longest_shutdown}"))
+
+    var model = Model {}
+    for (event, call) in history {
+      model.apply(event)
+      model.check(call)
+    }
+
+    // Whatever has happened, a confirmation lets every job catch up.
+    model.apply(:repair)
+    model.apply(:confirmation)
+    model.check(:run)
+  })
+}
