@@ -12,7 +12,7 @@ const owed: List<Text> = ["log 03-01T06 03-01T07", "log 03-01T07 03-01T08", "log
 test "a second caller takes another job, and a third leaves at once" {
   on_station([hourly("a", "run_once"), hourly("b", "run_once")], () => {
     callers = List.filled_by(3, _ => start_command("run --for 5m"))
-    wait(5s)
+    wait(1s)
     expect Work.running == Set.of(["a", "b"])
     expect callers.count(caller => caller.exit_code() == 0) == 1
     for caller in callers { expect caller.wait_for_exit(1m) == 0 }
@@ -74,6 +74,13 @@ test "a slow caller can't save an old record over a jump" {
   })
 }
 
+test "a slow report doesn't keep a caller from an idle job" {
+  on_station([hourly("log", "catch_up")], () => {
+    exit_code = overtake_report(0s, "run --for 5m") else return
+    expect exit_code == 0 and Work.runs == owed
+  })
+}
+
 test "a caller that hangs with the clock's lock holds up others for only 10 s" {
   on_station([hourly("log", "catch_up")], () => {
     _lock = main_host().run_function(() => io.lock("/var/lib/chores/clock/"))
@@ -94,6 +101,19 @@ test "a signal stops the command, and leaves its period owed" {
 
     expect run_command("run --for 5m").exit_code == 0
     expect Work.runs == owed[..2] + owed[1..]
+  })
+}
+
+test "a command that ignores SIGTERM is killed 2 s later, and a signal ends the whole call" {
+  on_station([hourly("stubborn", "run_once"), hourly("sync", "run_once")], () => {
+    caller = start_command("run --for 5m")
+    wait(1s)
+    caller.signal(:term)
+    expect caller.wait_for_exit(1.5s) is none
+    expect caller.wait_for_exit(1s) == 143
+    expect caller.stderr().lines().size == 1
+    expect Work.runs == ["stubborn 03-01T06 03-01T09"]
+    expect run_command("report").stdout.contains("attempt 1 was stopped with its caller")
   })
 }
 

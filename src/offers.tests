@@ -1,6 +1,6 @@
 // How a caller's time is shared among the jobs.
 import sim
-import server/scenarios { CommandResult, run_command, wait, write_file }
+import server/scenarios { CommandResult, read_file, run_command, wait, write_file }
 import ./station { Observer, Work, hourly, on_station }
 
 with scenarios, Work = Observer {}
@@ -41,6 +41,7 @@ test "a job that doesn't fit makes way for one that does" {
   on_station([hourly("big", "run_once", time_limit: "1h"), hourly("small", "run_once")], () => {
     expect run_command("run --for 5m").exit_code == 0
     expect Work.runs == ["small 03-01T06 03-01T09"]
+    expect read_file("/var/lib/chores/jobs/big/progress.json") is none
   })
 }
 
@@ -64,6 +65,15 @@ test "neither a backlog nor a failing job takes every short offer" {
     Work.broken = Set.of(["a"])
     for _ in 0..6 { _ = run_command("run --for 15s") }
     expect Work.runs.map(line => copy line[..1]).join("") == "abcabc"
+  })
+}
+
+test "a job whose folder can't be used is reported once, and doesn't stop the others" {
+  on_station([hourly("log", "catch_up"), hourly("sync", "run_once")], () => {
+    write_file("/var/lib/chores/jobs/log/work", "not a folder")
+    outcome = run_command("run --for 5m")
+    expect outcome.exit_code == 1 and outcome.stderr.count("chores: log:") == 1
+    expect Work.runs == ["sync 03-01T06 03-01T09"]
   })
 }
 

@@ -1,3 +1,4 @@
+import sim
 import server/scenarios {
   CommandResult, run_command, set_disk_fault, start_command, wait, write_file,
 }
@@ -38,6 +39,27 @@ test "shows a job that keeps failing, and one that's up to date" {
       "log 3 2027-03-01T06:00:00Z 45s ready; attempt 2 exited with 1",
       "sync 0 - - next due 2027-03-01T10:00:00Z",
     ]
+  })
+}
+
+test "attempts are counted from the latest success" {
+  on_station(two_jobs(), () => {
+    expect run_command("run --for 15s").exit_code == 0
+    Work.broken = Set.of(["log"])
+    expect run_command("run --for 5m").exit_code == 1
+    expect last_rows(0)[0] == "log 2 2027-03-01T07:00:00Z 30s ready; attempt 1 exited with 1"
+  })
+}
+
+test "a job that finishes during the report isn't called interrupted" {
+  on_station([hourly("sync", "run_once")], () => {
+    _ = start_command("run --for 5m")
+    wait(9s)
+    operation = each(1..=80)
+    (rows, paused) = sim.pause_at_file_operation(operation, 1m, () => last_rows(0), _ => wait(2s))
+    if operation == 80 { expect paused is none }  // So no operation was left out.
+    expect rows[1] is "sync 3 2027-03-01T06:00:00Z 15s running"
+      | "sync 0 - - next due 2027-03-01T10:00:00Z"
   })
 }
 

@@ -1,5 +1,6 @@
 // A simulated station for tests that run the real main. Its clock starts at 2027-03-01 09:00.
 import json
+import sockets
 import system
 import tasks
 import unix
@@ -61,13 +62,19 @@ fn chores() -> u8 {
 // Turns 2027-03-01T06:00:00Z into 03-01T06.
 fn day_and_hour(timestamp: Str) -> Str { timestamp[5..13] }
 
-// Stands in for the shell. Every command takes 10 s.
+// Stands in for the shell. Every command takes 10 s, and that of a job named "stubborn" ignores
+// SIGTERM.
 fn shell() -> u8 {
   name = Env.get("CHORE_NAME") else panic("no name")
   start = Env.get("CHORE_START") else panic("no start")
   end = Env.get("CHORE_END") else panic("no end")
   works = Work.begin(name, "{day_and_hour(start)} {day_and_hour(end)}")
-  slept = tasks.sleep(10s)
+  slept = if name == "stubborn" {
+    sockets.receive_signals([:term], _ => tasks.sleep(10s))
+  } else {
+    tasks.sleep(10s)
+  }
+
   Work.end(name)
   if works and slept is :woke { 0 } else { 1 }
 }

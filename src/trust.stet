@@ -56,6 +56,9 @@ pub fn Anchor.judge(edit self, reading: Reading, longest_shutdown: Allowance) ->
   // A doubted clock never leaks into the counted time, and small steps don't add up unseen.
   claim if was_on or result.verdict is not :trusted { @counted == counted_time(old self, reading) }
 
+  // A shutdown's allowance is used up once the clock is trusted.
+  claim if result.verdict is :trusted { not @has_unmeasured_shutdown }
+
   // The next count goes on from this one.
   claim result.counted == @counted and counted_time(self, reading) == @counted
 

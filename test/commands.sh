@@ -15,6 +15,11 @@ has $log 'log has 3600 s'
 has $log 'input: []'
 [ -e state/jobs/log/work/made ]
 
+# The log has only the latest command's output.
+echo 'echo "$CHORE_START"' | one_job 2 1m
+exits 0 chores run --for 5m
+[ "$(wc -l < $log)" = 1 ] || die "the log has: $(cat $log)"
+
 echo 'exit 7' | one_job 1 1m
 exits 1 chores run --for 2m
 has out 'exited with 7'
