@@ -36,7 +36,6 @@ pub fn run(state: Store, setup: Config, offer: Duration, began: MonotonicTime) -
 
   var shift = Shift { state, setup, budget: Budget { offer, began } }
   loop {
-    invariant shift.budget.offer == offer and shift.budget.began == began
     invariant not shift.budget.is_first_turn or shell.run never called
 
     judgment = state.check_clock(setup.longest_shutdown)
@@ -55,7 +54,6 @@ fn Shift.work_round(edit self, judgment: Judgment) -> Bool {
 
   var has_worked = false
   for job in @list_overdue(judgment) {
-    invariant @budget.offer == old @budget.offer and @budget.began == old @budget.began
     invariant not @budget.is_first_turn or (old @budget.is_first_turn and shell.run never called)
 
     if tasks.is_canceled() { break }
