@@ -1,9 +1,10 @@
 # Notes
 
 ## Open questions
-- **What should happen to a period that a power cut interrupts?** Nobody can tell whether its command had finished. It isn't counted as completed, so it's tried again, and commands have to be safe to repeat.
+- **What should happen to a period that a power cut interrupts?** Nobody can tell whether its command had finished. It isn't counted as completed, so it's tried again, and commands have to be safe to repeat. The same goes for a success that can't be saved.
 - **Which jumps are suspicious?** The spec gives no numbers. We chose more than 5 minutes within a boot, and more than `longest_shutdown` (3 days unless it's set) on top of that across a shutdown. A wrong date within that allowance looks just like a real shutdown, and is believed.
 - **Is the very first date trusted?** No, since there's nothing to compare it with. Nothing runs until it's confirmed.
+- **Does a 3-minute job fit an offer of 3 minutes?** Strictly it never could, since a call takes time to start. We let a caller's first job have the whole offer if it starts within a second. On a disk that's slower than that, offer a little more than the limit.
 
 ## Rules that must always hold
 1. A completed period is never run again, whatever the clock does.
@@ -17,14 +18,14 @@
 - Overdue jobs take turns, one period each, starting with the one that was started longest ago.
 - A caller passes over a job that another holds, and leaves when there's nothing more that it can start.
 - A caller doesn't retry a job that failed for it. There's no limit on tries by later callers.
-- An offer runs from the start of the call, and time spent waiting comes out of it. Only a first job that starts within a second may have the whole offer, so that a 3-minute job fits an offer of 3 minutes.
+- An offer runs from the start of the call, and time spent waiting comes out of it. A job that stops fitting while its caller waits is left for the next caller, and that isn't a failure.
 - A command that's stopped gets SIGTERM, and SIGKILL 2 s later. That, saving state, and waiting up to 10 s at a time for the clock's lock can take a caller past its offer.
 - A command fails if processes that it started are still running a second after it exits. They're killed.
 - Ctrl-C, SIGTERM, SIGHUP and a caller's death all stop its command. `run` ignores Ctrl-Z.
 - A jump doesn't stop a command that's already running.
 - Small steps of the clock add up within a boot, and are a jump once they pass 5 minutes.
 - A shutdown's allowance lasts until the clock is next trusted. So a machine that wakes in 1970 or 2099, and is then set to a believable date, needs no confirmation.
-- Time that the machine was on after a boot's last call counts as part of the shutdown.
+- Time that the machine was on after a boot's last call counts as part of the shutdown, and so does a jump in that time.
 - `report` checks the clock as `run` does, and a jump that it sees is remembered.
 - No command starts unless its start can be saved, so a full state disk stops even the jobs that would free it.
 - A job whose progress is damaged doesn't run until the file is mended or removed. A damaged record of the time stops every job until the next confirmation.
