@@ -102,6 +102,16 @@ test "a reboot doesn't pass a jump off as a shutdown" {
   })
 }
 
+test "a jump that's found on waking isn't released by losing some of its lead" {
+  with_nothing_owed(() => {
+    (lead, loss) = each((72h + 6m, 2m), (24h * 20, 24h * 18))
+    reboot(lead)
+    expect offer(3) == ["sync 03-01T09 03-01T10"]
+    if each(false, true) { reboot(-loss) } else { move_clock(-loss) }
+    expect offer(3).is_empty()
+  })
+}
+
 test "after a jump is put back or confirmed, an ordinary shutdown holds nothing" {
   with_nothing_owed(() => {
     move_clock(5h)
