@@ -151,12 +151,24 @@ pub proof fn a_jump_is_forgotten(start: Anchor, first: Reading, next: Reading, l
   }
 }
 
-// Neither waiting nor a reboot confirms a jump: it stands for as long as the clock keeps its lead.
-pub proof fn a_jump_stands(start: Anchor, first: Reading, next: Reading, longest: Allowance) {
+// Nothing that the machine does confirms a jump. Whatever its clock and boot identity do next, the
+// jump stands until the clock is put back to the counted time.
+pub proof fn a_jump_stands(
+  start: Anchor,
+  first: Reading,
+  between: Reading,
+  last: Reading,
+  longest: Allowance,
+) {
   claim {
-    (anchor, jump) = judged(start, first, longest)
-    (_, later) = judged(anchor, next, longest)
-    keeps_lead = next.clock - counted_time(anchor, next) >= jump.clock - jump.counted
-    if jump.verdict is :ahead and keeps_lead { later.verdict is :ahead }
+    (jumped, jump) = judged(start, first, longest)
+    (anchor, next) = judged(jumped, between, longest)
+    (_, later) = judged(anchor, last, longest)
+    next_lead = between.clock - counted_time(jumped, between)
+    later_lead = last.clock - counted_time(anchor, last)
+    if jump.verdict is :ahead {
+      (next_lead <= 5m or next.verdict is :ahead)
+        and (next_lead.abs() <= 5m or later_lead <= 5m or later.verdict is :ahead)
+    }
   }
 }
