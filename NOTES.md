@@ -24,7 +24,7 @@
 - Ctrl-C, SIGTERM, SIGHUP and a caller's death all stop its command. `run` ignores Ctrl-Z.
 - A jump doesn't stop a command that's already running.
 - Small steps of the clock add up within a boot, and are a jump once they pass 5 minutes.
-- A shutdown's allowance lasts until the clock is next trusted. So a machine that wakes in 1970 or 2099, and is then set to a believable date, needs no confirmation.
+- A shutdown's allowance lasts until the clock is next trusted or found ahead. So a machine that wakes in 1970, and is then set to a believable date, needs no confirmation, but one that's seen in 2099 does.
 - Time that the machine was on after a boot's last call counts as part of the shutdown, and so does a jump in that time.
 - `report` checks the clock as `run` does, and a jump that it sees is remembered.
 - No command starts unless its start can be saved, so a full state disk stops even the jobs that would free it.

@@ -73,7 +73,11 @@ fn Model.look_at_clock(edit self) -> (Bool, Bool) {
   @unseen = 0s
   is_ahead = @lead > if @is_after_shutdown { longest_shutdown } else { 0s }
   is_trusted = @lead >= 0s and not is_ahead
-  if is_ahead { @has_jumped = true }
+  if is_ahead {
+    @has_jumped = true
+    @is_after_shutdown = false
+  }
+
   if is_trusted { @trust_clock() }
   (is_trusted, is_ahead)
 }

@@ -62,13 +62,13 @@ pub fn Anchor.judge(edit self, reading: Reading, longest_shutdown: Allowance) ->
   // The next count goes on from this one.
   claim result.counted == @counted and counted_time(self, reading) == @counted
 
-  // A shutdown can't explain a jump that was seen before it.
-  if reading.boot_id != @boot_id and not @has_jumped { @has_unmeasured_shutdown = true }
+  if reading.boot_id != @boot_id { @has_unmeasured_shutdown = true }
   @counted = @count_to(reading)
   @boot_id = reading.boot_id
   @uptime = reading.uptime
 
-  allowance = if @has_unmeasured_shutdown { longest_shutdown } else { 0s }
+  // Once a jump has been seen, no shutdown can explain any of it.
+  allowance = if @has_unmeasured_shutdown and not @has_jumped { longest_shutdown } else { 0s }
   verdict = verdict_on(reading.clock - @counted, allowance)
   match verdict {
     :trusted => {

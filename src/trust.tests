@@ -58,11 +58,17 @@ test "once a jump is put right, the next shutdown is believed" {
   expect anchor.sees("b", 1m, day) == :trusted
 }
 
-test "a machine that wakes with a wild date is trusted once that's corrected" {
+test "a machine that wakes in the past is trusted once it has a believable date" {
   var anchor = confirmed()
-  (wild, expected) = each((day * -9000, Verdict.behind), (day * 9000, Verdict.ahead))
-  expect anchor.sees("b", 1m, wild) == expected
+  expect anchor.sees("b", 1m, day * -9000) == :behind
   expect anchor.sees("b", 2m, day) == :trusted
+}
+
+test "a machine that wakes in the future is trusted only once it's put all the way back" {
+  var anchor = confirmed()
+  expect anchor.sees("b", 1m, day * 9000) == :ahead
+  expect anchor.sees("b", 2m, day) == :ahead
+  expect anchor.sees("b", 3m, 3m) == :trusted
 }
 
 test "uptime is counted across boots while the clock is wrong" {
