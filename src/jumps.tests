@@ -162,6 +162,27 @@ test "a jump during one command holds the next" {
   })
 }
 
+test "a jump is remembered by a confirmation that's refused" {
+  with_nothing_owed(() => {
+    if each(false, true) { reboot(48h) } else { move_clock(48h) }
+    expect run_command("confirm 2027-03-01T09:00:00Z").exit_code == 1
+    reboot(1m)
+    expect offer(3) == ["sync 03-01T09 03-01T10"]
+  })
+}
+
+test "a jump during a command is remembered by a caller that a shutdown stops" {
+  on_station(one_of_each(), () => {
+    caller = start_command("run --for 5m")
+    wait(5s)
+    move_clock(48h)
+    caller.signal(:term)
+    expect caller.wait_for_exit(5s) == 143
+    reboot(1m)
+    expect offer(3) == ["sync 03-01T06 03-01T10"]
+  })
+}
+
 test "a damaged record of the time stops everything, until a confirmation replaces it" {
   on_station(one_of_each(), () => {
     write_file("/var/lib/chores/clock/anchor.json", "")
