@@ -117,6 +117,9 @@ fn confirm_clock(state: Store, stated: Moment) -> Outcome {
 }
 
 fn perform(options: Options) -> Outcome {
+  // Every action confirms the clock or checks it, or a reboot could pass a jump off as a shutdown.
+  claim if succeeds { Store.confirm_clock returned _ or Store.check_clock called }
+
   state = Store { folder: options.state?.path() else "/var/lib/chores" }
   jobs_file: Path = options.jobs?.path() else "/etc/chores.json"
   match options.action {

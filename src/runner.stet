@@ -34,6 +34,11 @@ spec fn has_time_for(job: Job, budget: Budget) -> Bool {
 pub fn run(state: Store, setup: Config, offer: Duration, began: MonotonicTime) -> Summary {
   claim before shell.run(job, _, _) { has_time_for(job, Budget { offer, began }) }
 
+  // A jump during a command doesn't go unseen, even if a signal stops the caller.
+  claim if succeeds {
+    after shell.run(_, _, _) returned _ { Store.check_clock returned _ }
+  }
+
   var shift = Shift { state, setup, budget: Budget { offer, began } }
   loop {
     invariant not shift.budget.is_first_turn or shell.run never called
