@@ -26,7 +26,8 @@
 - Small steps of the clock add up within a boot, and are a jump once they pass 5 minutes.
 - A shutdown's allowance lasts until the clock is next trusted or found ahead. So a machine that wakes in 1970, and is then set to a believable date, needs no confirmation, but one that's seen in 2099 does.
 - Time that the machine was on after a boot's last call counts as part of the shutdown, and so does a jump in that time.
-- `report` checks the clock as `run` does, and a jump that it sees is remembered.
+- `report` checks the clock as `run` does, and a jump that it sees is remembered. A caller that a signal stops checks it once more, and may wait up to 5 s to do so.
+- A refused `confirm` checks the clock too, with no allowance for a shutdown. So a mistyped one that's a boot's first call holds jobs until it's typed correctly.
 - No command starts unless its start can be saved, so a full state disk stops even the jobs that would free it.
 - A job whose progress is damaged doesn't run until the file is mended or removed. A damaged record of the time stops every job until the next confirmation.
 - Progress goes by a job's name, so a renamed job starts again at `from`. After a change of `from` or `period`, one short period may join the old schedule to the new.

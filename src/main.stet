@@ -23,9 +23,11 @@ claim before Store.confirm_clock(_, stated) {
   }
 }
 
-// Every verdict on the clock goes by the `longest_shutdown` that was read from the jobs file.
+// Every verdict on the clock goes by the `longest_shutdown` that was read from the jobs file,
+// except that a refused confirmation allows for none.
 claim before trust.Anchor.judge(_, _, longest) {
   any config.parse(_) returned setup { longest == setup.longest_shutdown }
+    or (longest == 0s and Store.confirm_clock failed)
 }
 
 // How long a caller has, after a signal, to stop its command and save how that ended.
@@ -109,7 +111,11 @@ fn print_report(state: Store, setup: Config) -> Outcome {
 fn confirm_clock(state: Store, stated: Moment) -> Outcome {
   state.confirm_clock(stated) catch store.WrongTime(wrong) {
     says = wording.moment(wrong.clock)
-    return complain(:failed, "not confirmed, since the clock says {says}. Set it first.")
+    io.print_error("chores: not confirmed, since the clock says {says}. Set it first.")
+
+    // This remembers any jump. A person disputes the clock, so no shutdown excuses its lead.
+    _ = state.check_clock(longest_shutdown: 0s)
+    return :failed
   }
 
   Console.print("The clock is confirmed.")

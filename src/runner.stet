@@ -43,9 +43,9 @@ pub fn run(state: Store, setup: Config, offer: Duration, began: MonotonicTime) -
   loop {
     invariant not shift.budget.is_first_turn or shell.run never called
 
-    judgment = state.check_clock(setup.longest_shutdown)
-    has_worked = judgment is some(current) and shift.work_round(current)
-    if not has_worked or tasks.is_canceled() {
+    judgment = as_cleanup(() => state.check_clock(setup.longest_shutdown))
+    has_worked = not tasks.is_canceled() and judgment is some(current) and shift.work_round(current)
+    if not has_worked {
       return Summary { judgment, has_failures: not shift.failed.is_empty() }
     }
   }
@@ -53,12 +53,14 @@ pub fn run(state: Store, setup: Config, offer: Duration, began: MonotonicTime) -
 
 // Returns whether it started anything.
 fn Shift.work_round(edit self, judgment: Judgment) -> Bool {
+  claim result or shell.run never called
   claim @budget.offer == old @budget.offer and @budget.began == old @budget.began
   claim not @budget.is_first_turn or (old @budget.is_first_turn and shell.run never called)
   claim before shell.run(job, _, _) { has_time_for(job, old @budget) }
 
   var has_worked = false
   for job in @list_overdue(judgment) {
+    invariant has_worked or shell.run never called
     invariant not @budget.is_first_turn or (old @budget.is_first_turn and shell.run never called)
 
     if tasks.is_canceled() { break }
