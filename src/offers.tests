@@ -71,7 +71,7 @@ test "neither a backlog nor a failing job takes every short offer" {
 test "a job whose folder can't be used is reported once, and doesn't stop the others" {
   on_station([hourly("log", "catch_up"), hourly("sync", "run_once")], () => {
     write_file("/var/lib/chores/jobs/log/work", "not a folder")
-    outcome = run_command("run --for 5m")
+    outcome = run_command("run --for {each(5m, 15s)}")
     expect outcome.exit_code == 1 and outcome.stderr.count("chores: log:") == 1
     expect Work.runs == ["sync 03-01T06 03-01T09"]
   })
