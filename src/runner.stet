@@ -55,13 +55,13 @@ pub fn run(state: Store, setup: Config, offer: Duration, began: MonotonicTime) -
 fn Shift.work_round(edit self, judgment: Judgment) -> Bool {
   claim result or shell.run never called
   claim @budget.offer == old @budget.offer and @budget.began == old @budget.began
-  claim not @budget.is_first_turn or (old @budget.is_first_turn and shell.run never called)
+  claim @budget.is_first_turn == (old @budget.is_first_turn and shell.run never called)
   claim before shell.run(job, _, _) { has_time_for(job, old @budget) }
 
   var has_worked = false
   for job in @list_overdue(judgment) {
     invariant has_worked or shell.run never called
-    invariant not @budget.is_first_turn or (old @budget.is_first_turn and shell.run never called)
+    invariant @budget.is_first_turn == (old @budget.is_first_turn and shell.run never called)
 
     if tasks.is_canceled() { break }
     if not @budget.fits(job.time_limit, Clock.monotonic()) { continue }
