@@ -65,10 +65,7 @@ fn Shift.work_round(edit self, judgment: Judgment) -> Bool {
 
     if tasks.is_canceled() { break }
     if not @budget.fits(job.time_limit, Clock.monotonic()) { continue }
-    if @give_turn(job) {
-      has_worked = true
-      @budget.is_first_turn = false
-    }
+    if @give_turn(job) { has_worked = true }
   }
 
   has_worked
@@ -95,7 +92,7 @@ fn Shift.list_overdue(edit self, judgment: Judgment) -> List<Job> {
 // Returns false if the job turned out to be taken, done or held, or no longer fits.
 fn Shift.give_turn(edit self, job: Job) -> Bool {
   @latest_turn += 1
-  tried = attempt(@state, job, @setup.longest_shutdown, @budget, @latest_turn) catch e {
+  tried = attempt(@state, job, @setup.longest_shutdown, edit @budget, @latest_turn) catch e {
     @give_up_on(job, "{e}")
     return true
   }
@@ -119,7 +116,7 @@ fn attempt(
   state: Store,
   job: Job,
   longest_shutdown: Allowance,
-  budget: Budget,
+  edit budget: Budget,
   turn: Size,
 ) -> (Period, Ending)? {
   // The progress is read, and the clock judged, only once the job is locked.
@@ -191,6 +188,7 @@ fn attempt(
     return none
   }
 
+  budget.is_first_turn = false
   ending = shell.run(job, period, held)
   match ending {
     :succeeded => record.complete(period)
