@@ -84,6 +84,14 @@ test "shows what a confirmation would release" {
   })
 }
 
+test "what was owed is still listed when the machine wakes in the past" {
+  on_station(two_jobs(), () => {
+    reboot(24h * 365 * -57)
+    expect last_rows(3)
+      == ["log 3 2027-03-01T06:00:00Z 45s held", "sync 3 2027-03-01T06:00:00Z 15s ready"]
+  })
+}
+
 test "every job is held before the first confirmation" {
   on_new_station(two_jobs(), () => {
     expect last_rows(3)
