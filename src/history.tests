@@ -96,13 +96,34 @@ fn Model.check_runs(edit self, is_ahead: Bool, was_cut_short: Bool) {
   }
 }
 
+fn Model.check_report(self, report: Str, is_ahead: Bool) {
+  by_clock = hour_of(clock())
+  by_uptime = hour_of(clock() - @lead)
+  for line in report.lines().last_items(names.size) {
+    [name, owed, _, _, status, ..] = line.words().list() else panic("not a row")
+
+    // A period that uptime shows to have ended is owed, whatever the clock says.
+    ended = if is_ahead and name == "sync" { by_uptime + 1 } else { max(by_clock, by_uptime) }
+    expect owed.to_int() == max(ended - @done[name], 0)
+
+    must_wait = name != "sync" and (is_ahead or by_clock <= @done[name])
+    if owed != "0" {
+      expect status.starts_with(if must_wait { "held" } else { "ready" })
+    }
+  }
+}
+
 fn Model.check(edit self, call: Call) {
   if call is :nobody { return }
   (is_trusted, is_ahead) = @look_at_clock()
   exit_code = if is_trusted { 0 } else { 3 }
   Work.runs = []
   match call {
-    :nobody | :report => expect run_command("report").exit_code == exit_code
+    :nobody | :report => {
+      outcome = run_command("report")
+      expect outcome.exit_code == exit_code
+      @check_report(outcome.stdout, is_ahead)
+    }
     :run => {
       began = hour_of(clock())
       outcome = run_command("run --for 1h")
