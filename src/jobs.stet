@@ -11,14 +11,12 @@ pub type Name = Text
 
 pub data Job { name: Name, schedule: Schedule, time_limit: Duration, deletes: Bool, command: Text }
 
-pub fn Job.is_held(self, judgment: Judgment) -> Bool {
-  judgment.verdict is :ahead and @is_sensitive()
-}
+fn Job.is_held(self, judgment: Judgment) -> Bool { judgment.verdict is :ahead and @is_sensitive() }
 
 // Whether a wrong date could make the job do lasting harm.
 fn Job.is_sensitive(self) -> Bool { @deletes or @schedule.missed is :catch_up }
 
-// Returns the time that decides what this job owes.
+// Returns the time that decides how far this job may run.
 pub fn Job.now(self, judgment: Judgment) -> Moment {
   if @is_sensitive() { return judgment.clock }
   match judgment.verdict {

@@ -34,7 +34,13 @@ pub fn prepare(state: Store, setup: Config) -> Report {
 
 fn row(state: Store, job: Job, judgment: Judgment?) -> List<Text> {
   (record, is_running) = look_at(state, job)
-  now = if judgment is some(seen) { job.now(seen) } else { Clock.now() }
+  now = match judgment {
+    // A clock that's behind may hold a job up, but doesn't lessen what it owes.
+    some(seen) if seen.verdict is :behind => seen.counted
+    some(seen) => job.now(seen)
+    none => Clock.now()
+  }
+
   oldest = job.schedule.next_owed(record.done_until, now) else {
     due = wording.moment(job.schedule.next_due(record.done_until))
     return [job.name, "0", "-", "-", if is_running { "running" } else { "next due {due}" }]
@@ -46,7 +52,7 @@ fn row(state: Store, job: Job, judgment: Judgment?) -> List<Text> {
     :run_once => job.time_limit
   }
 
-  may_run = judgment is some(seen) and not job.is_held(seen)
+  may_run = judgment is some(seen) and job.next_period(record.done_until, seen) is not none
   readiness = if may_run { "ready" } else { "held" }
   status = if is_running { "running" } else { readiness + last_attempt(record) }
   [job.name, "{owed}", wording.moment(oldest.start), wording.duration(needs), status]
