@@ -64,3 +64,20 @@ kill -s TSTP $caller
 touch go
 await test -s out
 wait $caller
+
+# Nor any caller that uses the clock's lock. Suspended with that, it would stop every job.
+# One that's waiting for the lock sleeps about every millisecond.
+is_waiting() { awk '/^voluntary_ctxt_switches/ { exit $2 < 200 }' "/proc/$1/status"; }
+for action in report "confirm $(utc now)" "run --for 0s"; do
+  exec 9< state/clock
+  flock 9
+  # Linux drops SIGTSTP in an orphaned process group, and timeout makes one that isn't.
+  rm -f caller
+  timeout -s KILL 20 sh -c 'echo $$ > caller; exec "$@"' sh \
+    "$PROGRAM" --jobs jobs.json --state state $action > out 9<&- &
+  await test -s caller
+  await is_waiting "$(cat caller)"
+  kill -s TSTP "$(cat caller)"
+  exec 9<&-
+  wait $! || die "$action didn't finish after Ctrl-Z"
+done
