@@ -21,7 +21,7 @@
 - An offer runs from the start of the call, and time spent waiting comes out of it. A job that stops fitting while its caller waits is left for the next caller, and that isn't a failure.
 - A command that's stopped gets SIGTERM, and SIGKILL 2 s later. That, saving state, and waiting up to 10 s at a time for the clock's lock can take a caller past its offer.
 - A command fails if processes that it started are still running a second after it exits. They're killed.
-- Ctrl-C, SIGTERM, SIGHUP and a caller's death all stop its command. `run` ignores Ctrl-Z.
+- Ctrl-C, SIGTERM, SIGHUP and a caller's death all stop its command. Chores ignores Ctrl-Z.
 - A jump doesn't stop a command that's already running.
 - Small steps of the clock add up within a boot, and are a jump once they pass 5 minutes.
 - A shutdown's allowance lasts until the clock is next trusted or found ahead. So a machine that wakes in 1970, and is then set to a believable date, needs no confirmation, but one that's seen in 2099 does.

@@ -90,8 +90,7 @@ fn run_jobs(state: Store, jobs_file: Path, offer: Offer) -> Outcome {
   began = Clock.monotonic()
   setup = load_config(jobs_file)
   (summary, received) = sockets.until_signal([:int, :term, :hup], stop_wait, () => {
-    // Ctrl-Z is ignored, since a suspended caller would keep its job locked past any time limit.
-    sockets.receive_signals([:tstp], _ => runner.run(state, setup, offer, began))
+    runner.run(state, setup, offer, began)
   })
 
   if received is some(signal) { Signals.exit_with_signal(signal) }
@@ -137,7 +136,9 @@ fn perform(options: Options) -> Outcome {
 
 pub fn main() -> u8 {
   options = cli.read<Options>("chores") catch e { return cli.report(e) }
-  outcome = perform(options) catch e {
+
+  // Ctrl-Z is ignored, since a suspended caller would keep the clock or a job locked.
+  outcome = sockets.receive_signals([:tstp], _ => perform(options)) catch e {
     match e {
       BadJobs(bad) => complain(:bad_jobs, bad.message)
       io.Error(cause) => complain(:failed, "{cause}")
