@@ -30,3 +30,18 @@ test "damaged progress isn't taken for a new job" {
   Fs.files["state/jobs/a/progress.json"] = each("", `{}`, `{"done_until":"2027-`).bytes
   expect state().progress_of("a") fails Damaged { .. }
 }
+
+test "reads the files that the first version saved" {
+  record = json.decode_saved<Progress>(
+    `{"done_until":"2027-01-08T05:38:49.000Z","status":"idle","attempts":0,"turn":3}`
+  )
+  expect record.done_until == Moment.from_seconds(1_799_386_729) and record.turn == 3
+
+  // This was saved on waking far ahead, and its jump still stands.
+  var anchor = json.decode_saved<Anchor>(
+    `{"boot_id":"a","uptime":126.508735,"counted":"2027-01-08T05:38:50.334843Z",`
+      + `"has_unmeasured_shutdown":true,"has_jumped":true}`
+  )
+  next_day = trust.Reading { boot_id: "a", uptime: 3m, clock: Moment.from_seconds(1_799_473_129) }
+  expect anchor.judge(next_day, 72h).verdict == :ahead
+}

@@ -34,3 +34,14 @@ done
 echo 'setsid sleep 60 &' | one_job 1 1m
 exits 1 chores run --for 2m
 has out 'left processes running'
+
+# They're left alone for a full second first. File times may be up to 10 ms out.
+one_job 1 1m <<'END'
+sh -c 'trap ": > warned" TERM; touch ready; sleep 60 & wait' &
+until [ -e ready ]; do sleep 0.1; done
+touch exited
+END
+exits 1 chores run --for 2m
+made_at() { date -r "state/jobs/log/work/$1" +%s%3N; }
+waited=$(($(made_at warned) - $(made_at exited)))
+[ $waited -ge 990 ] || die "a leftover process was stopped after $waited ms"
