@@ -1,10 +1,15 @@
 # Notes
 
 ## Open questions
-- **What should happen to a period that a power cut interrupts?** Nobody can tell whether its command had finished. It isn't counted as completed, so it's tried again, and commands have to be safe to repeat. The same goes for a success that can't be saved.
+- **What should happen to a period that a power cut interrupts?** Nobody can tell whether its command had finished. It isn't counted as completed, so it's tried again, and commands have to be safe to repeat. The same goes for a success that can't be saved, and for one whose caller gets a signal before it has seen the command exit.
 - **Which jumps are suspicious?** The spec gives no numbers. We chose more than 5 minutes within a boot, and more than `longest_shutdown` (3 days unless it's set) on top of that across a shutdown. A wrong date within that allowance looks just like a real shutdown, and is believed.
 - **Is the very first date trusted?** No, since there's nothing to compare it with. Nothing runs until it's confirmed.
-- **Does a 3-minute job fit an offer of 3 minutes?** Strictly it never could, since a call takes time to start. We let a caller's first job have the whole offer if it starts within a second. On a disk that's slower than that, offer a little more than the limit.
+- **Does a 3-minute job fit an offer of 3 minutes?** Strictly it never could, since a call takes time to start. We let a caller's first job have the whole offer if it starts within a second. On a disk that's slower than that, offer a little more than the limit. A job that doesn't fit is passed over in silence, and the report calls it ready. Should `run` say so?
+- **Should a clock that wakes behind, and is then set forward, need confirming?** It doesn't, if it lands within `longest_shutdown`, however much later that is. So a wrong setting of up to 3 days can start deletions. The alternative stalls a machine with a dead clock battery whenever a caller comes before its time is set.
+- **Should a refused confirmation hold jobs even if the clock was already trusted?** It doesn't, since the time may be mistyped. So a wrong date that was believed stays believed until the clock is set.
+- **Is a command that exits with 0, but leaves a process running, done?** We say no, since its work may be unfinished. So one that always starts a helper, such as a shared ssh connection, is repeated by every caller.
+- **Should output.log have a size limit?** It has none, so a noisy command can fill the state disk, which stops every job.
+- **Should a short offer shorten the wait for the clock's lock?** It doesn't, so `run --for 1s` can take 10 s. The alternative makes short offers fail when callers overlap on a slow disk.
 
 ## Rules that must always hold
 1. A completed period is never run again, whatever the clock does.
@@ -16,7 +21,7 @@
 
 ## Other rules
 - Overdue jobs take turns, one period each, starting with the one that was started longest ago.
-- A caller passes over a job that another holds, and leaves when there's nothing more that it can start.
+- A caller passes over a job that another holds, and leaves when there's nothing more that it can start. `report` holds an interrupted job for an instant, to see whether it's running.
 - A caller doesn't retry a job that failed for it. There's no limit on tries by later callers.
 - An offer runs from the start of the call, and time spent waiting comes out of it. A job that stops fitting while its caller waits is left for the next caller, and that isn't a failure.
 - A command that's stopped gets SIGTERM, and SIGKILL 2 s later. That, saving state, and waiting up to 10 s at a time for the clock's lock can take a caller past its offer.
@@ -25,7 +30,7 @@
 - A jump doesn't stop a command that's already running.
 - Small steps of the clock add up within a boot, and are a jump once they pass 5 minutes.
 - A shutdown's allowance lasts until the clock is next trusted or found ahead. So a machine that wakes in 1970, and is then set to a believable date, needs no confirmation, but one that's seen in 2099 does.
-- Time that the machine was on after a boot's last call counts as part of the shutdown, and so does a jump in that time.
+- Time that the machine was on after a boot's last saved check counts as part of the shutdown, and so does a jump in that time. A call with a bad jobs file or a full disk saves none.
 - `report` checks the clock as `run` does, and a jump that it sees is remembered. A caller that a signal stops checks it once more, and may wait up to 5 s to do so.
 - A refused `confirm` checks the clock too, with no allowance for a shutdown. So a mistyped one that's a boot's first call holds jobs until it's typed correctly.
 - No command starts unless its start can be saved, so a full state disk stops even the jobs that would free it.
