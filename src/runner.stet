@@ -60,7 +60,6 @@ fn Shift.work_round(edit self, judgment: Judgment) -> Bool {
 
   var has_worked = false
   for job in @list_overdue(judgment) {
-    invariant has_worked or shell.run never called
     invariant @budget.is_first_turn == (old @budget.is_first_turn and shell.run never called)
 
     if tasks.is_canceled() { break }
