@@ -1,15 +1,9 @@
 # Notes
 
 ## Open questions
-- **What should happen to a period that a power cut interrupts?** Nobody can tell whether its command had finished. It isn't counted as completed, so it's tried again, and commands have to be safe to repeat. The same goes for a success that can't be saved, and for one whose caller gets a signal before it has seen the command exit.
-- **Which jumps are suspicious?** The spec gives no numbers. We chose more than 5 minutes within a boot, and more than `longest_shutdown` (3 days unless it's set) on top of that across a shutdown. A wrong date within that allowance looks just like a real shutdown, and is believed.
-- **Is the very first date trusted?** No, since there's nothing to compare it with. Nothing runs until it's confirmed.
-- **Does a 3-minute job fit an offer of 3 minutes?** Strictly it never could, since a call takes time to start. We let a caller's first job have the whole offer if it starts within a second. On a disk that's slower than that, offer a little more than the limit. A job that doesn't fit is passed over in silence, and the report calls it ready. Should `run` say so?
 - **Should a clock that wakes behind, and is then set forward, need confirming?** It doesn't, if it lands within `longest_shutdown`, however much later that is. So a wrong setting of up to 3 days can start deletions. The alternative stalls a machine with a dead clock battery whenever a caller comes before its time is set.
 - **Should a refused confirmation hold jobs even if the clock was already trusted?** It doesn't, since the time may be mistyped. So a wrong date that was believed stays believed until the clock is set.
-- **Is a command that exits with 0, but leaves a process running, done?** We say no, since its work may be unfinished. So one that always starts a helper, such as a shared ssh connection, is repeated by every caller.
 - **Should output.log have a size limit?** It has none, so a noisy command can fill the state disk, which stops every job.
-- **Should a short offer shorten the wait for the clock's lock?** It doesn't, so `run --for 1s` can take 10 s. The alternative makes short offers fail when callers overlap on a slow disk.
 
 ## Rules that must always hold
 1. A completed period is never run again, whatever the clock does.
@@ -20,6 +14,11 @@
 6. A caller starts only jobs that fit in what's left of the time it offered.
 
 ## Other rules
+- Nothing runs before the first confirmation.
+- A lead is suspicious if it's over 5 minutes within a boot, or over `longest_shutdown` (3 days unless it's set) on top of that across a shutdown. A wrong date within those, which nothing has put in doubt, is believed.
+- An interrupted period, a success that can't be saved and a command that leaves a process running are all tried again. A period is interrupted if its caller gets a signal before it has seen the command exit.
+- A caller's first job may have the whole offer, if it starts within a second. `run` says nothing of a job that doesn't fit, and the report calls it ready.
+- A short offer doesn't shorten the wait for the clock's lock, so `run --for 1s` can take 10 s.
 - Overdue jobs take turns, one period each, starting with the one that was started longest ago.
 - A caller passes over a job that another holds, and leaves when there's nothing more that it can start. `report` holds an interrupted job for an instant, to see whether it's running.
 - A caller doesn't retry a job that failed for it. There's no limit on tries by later callers.
