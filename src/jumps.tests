@@ -112,6 +112,37 @@ test "a jump that's found on waking isn't released by losing some of its lead" {
   })
 }
 
+test "no shutdown explains a lead once the clock has been found behind" {
+  with_nothing_owed(() => {
+    if each(true, false) { reboot(-10m) } else { move_clock(-10m) }
+    expect run_command("report").exit_code == 3
+    if each(false, true) { reboot(48h) } else { move_clock(48h) }
+    expect offer(3) == ["sync 03-01T09 03-01T10"]
+
+    expect run_command("confirm 2027-03-03T08:50:00Z").exit_code == 0
+    expect offer(0).has("prune 03-01T09 03-03T08")
+  })
+}
+
+test "a record that an older version saved on waking behind allows for no shutdown" {
+  on_station(one_of_each(), () => {
+    woke_behind = each(true, false)
+    write_file(
+      "/var/lib/chores/clock/anchor.json",
+      `{"boot_id": "earlier", "uptime": 60, "counted": "2027-03-01T07:00:00Z", `
+        + `"has_unmeasured_shutdown": `
+        + "{woke_behind}"
+        + `, "has_jumped": false}`,
+    )
+    reboot(2h)
+    if woke_behind {
+      expect offer(3) == ["sync 03-01T06 03-01T08"]
+    } else {
+      expect offer(0).has("prune 03-01T06 03-01T11")
+    }
+  })
+}
+
 test "after a jump is put back or confirmed, an ordinary shutdown holds nothing" {
   with_nothing_owed(() => {
     move_clock(5h)
