@@ -28,7 +28,7 @@ type Model {
   // How long the machine has been on since its last call.
   unseen: Duration = 0s,
   is_after_shutdown: Bool = false,
-  has_jumped: Bool = false,
+  is_in_doubt: Bool = false,
   // The hour up to which each job has succeeded.
   done: Map<Text, Int> = Map.of(names, name => (copy name, 6)),
 }
@@ -42,7 +42,7 @@ fn parse_time(text: Str) -> Moment { time.parse(text) else panic("not a time") }
 fn Model.shut_down(edit self, clock_change: Duration) {
   reboot(clock_change)
   @lead += clock_change + replace(edit @unseen, 0s)
-  if not @has_jumped { @is_after_shutdown = true }
+  if not @is_in_doubt { @is_after_shutdown = true }
 }
 
 fn Model.trust_clock(edit self) { self = Model { done: @done } }
@@ -73,12 +73,13 @@ fn Model.look_at_clock(edit self) -> (Bool, Bool) {
   @unseen = 0s
   is_ahead = @lead > if @is_after_shutdown { longest_shutdown } else { 0s }
   is_trusted = @lead >= 0s and not is_ahead
-  if is_ahead {
-    @has_jumped = true
+  if is_trusted {
+    @trust_clock()
+  } else {
+    @is_in_doubt = true
     @is_after_shutdown = false
   }
 
-  if is_trusted { @trust_clock() }
   (is_trusted, is_ahead)
 }
 

@@ -151,24 +151,32 @@ pub proof fn a_jump_is_forgotten(start: Anchor, first: Reading, next: Reading, l
   }
 }
 
-// Nothing that the machine does confirms a jump. Whatever its clock and boot identity do next, the
-// jump stands until the clock is put back to the counted time.
-pub proof fn a_jump_stands(
+// Until one of these checks finds the clock within 5 minutes of the counted time, each finds it
+// ahead or behind, however long a shutdown it would allow.
+spec fn stays_in_doubt(anchor: Anchor, checks: [(Reading, Allowance)]) -> Bool {
+  (reading, longest) = checks.first() else return true
+  lead = reading.clock - counted_time(anchor, reading)
+  if lead.abs() <= 5m { return true }
+
+  (next, seen) = judged(anchor, reading, longest)
+  is_doubted = if lead > 5m { seen.verdict is :ahead } else { seen.verdict is :behind }
+  is_doubted and stays_in_doubt(next, checks[1..])
+}
+
+// Once the clock has been found ahead or behind, no shutdown explains a lead. Whatever the clock
+// and the boot identity do next, the doubt stands until the clock is back at the counted time.
+pub proof fn a_doubt_stands(
   start: Anchor,
   first: Reading,
-  between: Reading,
-  last: Reading,
   longest: Allowance,
+  later: [(Reading, Allowance)],
 ) {
   claim {
-    (jumped, jump) = judged(start, first, longest)
-    (anchor, next) = judged(jumped, between, longest)
-    (_, later) = judged(anchor, last, longest)
-    next_lead = between.clock - counted_time(jumped, between)
-    later_lead = last.clock - counted_time(anchor, last)
-    if jump.verdict is :ahead {
-      (next_lead <= 5m or next.verdict is :ahead)
-        and (next_lead.abs() <= 5m or later_lead <= 5m or later.verdict is :ahead)
-    }
+    (anchor, seen) = judged(start, first, longest)
+    if seen.verdict is not :trusted { stays_in_doubt(anchor, later) }
+  }
+
+  if later.first() is some((next, allowed)) {
+    a_doubt_stands(judged(start, first, longest).0, next, allowed, later[1..])
   }
 }
