@@ -1,7 +1,6 @@
 # Notes
 
 ## Open questions
-- **Should a clock that wakes behind, and is then set forward, need confirming?** It doesn't, if it lands within `longest_shutdown`, however much later that is. So a wrong setting of up to 3 days can start deletions. The alternative stalls a machine with a dead clock battery whenever a caller comes before its time is set.
 - **Should a refused confirmation hold jobs even if the clock was already trusted?** It doesn't, since the time may be mistyped. So a wrong date that was believed stays believed until the clock is set.
 - **Should output.log have a size limit?** It has none, so a noisy command can fill the state disk, which stops every job.
 
@@ -12,6 +11,7 @@
 4. Only one caller works on a job at a time, even if a caller is killed.
 5. A period counts as completed only if its command succeeded.
 6. A caller starts only jobs that fit in what's left of the time it offered.
+7. Once the clock has been found behind or ahead, and until it's trusted again, no lead of over 5 minutes starts a catch-up or deletion job.
 
 ## Other rules
 - Nothing runs before the first confirmation.
@@ -28,7 +28,6 @@
 - Ctrl-C, SIGTERM, SIGHUP and a caller's death all stop its command. Chores ignores Ctrl-Z.
 - A jump doesn't stop a command that's already running.
 - Small steps of the clock add up within a boot, and are a jump once they pass 5 minutes.
-- A shutdown's allowance lasts until the clock is next trusted or found ahead. So a machine that wakes in 1970, and is then set to a believable date, needs no confirmation, but one that's seen in 2099 does.
 - Time that the machine was on after a boot's last saved check counts as part of the shutdown, and so does a jump in that time. A call with a bad jobs file or a full disk saves none.
 - `report` checks the clock as `run` does, and a jump that it sees is remembered. A caller that a signal stops checks it once more, and may wait up to 5 s to do so.
 - A refused `confirm` checks the clock too, with no allowance for a shutdown. So a mistyped one that's a boot's first call holds jobs until it's typed correctly.

@@ -26,11 +26,14 @@ pub type Anchor {
   counted: Moment,
   // There has been a shutdown, whose length no trusted clock has told us yet.
   has_unmeasured_shutdown: Bool = false,
-  // The clock has been seen ahead, and hasn't been trusted since.
-  has_jumped: Bool = false,
+  // The clock has been found ahead or behind, and hasn't been trusted since.
+  is_in_doubt: Bool = false,
 }
 
-pub Anchor is Json { is_saved = true }
+pub Anchor is Json {
+  is_saved = true
+  is_in_doubt as "has_jumped"
+}
 
 // Trusts the clock, if it agrees with the time that a person has read from another source.
 pub fn confirm(reading: Reading, stated: Moment) -> Anchor? {
@@ -62,22 +65,22 @@ pub fn Anchor.judge(edit self, reading: Reading, longest_shutdown: Allowance) ->
   // The next count goes on from this one.
   claim result.counted == @counted and counted_time(self, reading) == @counted
 
+  // A shutdown stays unmeasured only if the clock was doubted. Older versions saved no other sign
+  // of waking behind.
+  was_trusted = not @is_in_doubt and not @has_unmeasured_shutdown
+
   if reading.boot_id != @boot_id { @has_unmeasured_shutdown = true }
   @counted = @count_to(reading)
   @boot_id = reading.boot_id
   @uptime = reading.uptime
 
-  // Once a jump has been seen, no shutdown can explain any of it.
-  allowance = if @has_unmeasured_shutdown and not @has_jumped { longest_shutdown } else { 0s }
+  // Once the clock is in doubt, no shutdown can explain a lead.
+  allowance = if was_trusted and @has_unmeasured_shutdown { longest_shutdown } else { 0s }
   verdict = verdict_on(reading.clock - @counted, allowance)
-  match verdict {
-    :trusted => {
-      if @has_unmeasured_shutdown { @counted = reading.clock }
-      @has_unmeasured_shutdown = false
-      @has_jumped = false
-    }
-    :ahead => @has_jumped = true
-    :behind => {}
+  @is_in_doubt = verdict is not :trusted
+  if verdict is :trusted and @has_unmeasured_shutdown {
+    @counted = reading.clock
+    @has_unmeasured_shutdown = false
   }
 
   Judgment { verdict, clock: reading.clock, counted: @counted }

@@ -58,10 +58,12 @@ test "once a jump is put right, the next shutdown is believed" {
   expect anchor.sees("b", 1m, day) == :trusted
 }
 
-test "a machine that wakes in the past is trusted once it has a believable date" {
+test "a machine that wakes in the past is trusted only once it's at the counted time" {
   var anchor = confirmed()
   expect anchor.sees("b", 1m, day * -9000) == :behind
-  expect anchor.sees("b", 2m, day) == :trusted
+  expect anchor.sees("b", 2m, each(day, 2m + 301s)) == :ahead
+  expect anchor.sees("b", 3m, 3m + 5m) == :trusted
+  expect anchor.sees("c", 1m, day) == :trusted
 }
 
 test "a machine that wakes in the future is trusted only once it's put all the way back" {
