@@ -1,18 +1,10 @@
 // What runs when the machine is switched off, and when its clock jumps.
 import server/scenarios { move_clock, run_command, start_command, wait, write_file }
-import ./station { Observer, Work, hourly, jobs_file, on_new_station, on_station, reboot }
+import ./station { Observer, Work, jobs_file, on_new_station, on_station, one_of_each, reboot }
 
 with scenarios, Work = Observer {}
 
 const year = 24h * 365
-
-fn one_of_each() -> List<Text> {
-  [
-    hourly("log", "catch_up"),
-    hourly("prune", "run_once", deletes: true),
-    hourly("sync", "run_once"),
-  ]
-}
 
 // Offers plenty of time, and returns what ran.
 fn offer(exit_code: Int) -> List<Text> {

@@ -120,3 +120,11 @@ pub fn reboot(clock_change: Duration) {
   move_clock(clock_change)
   write_file(boot_id_file, "re{read_file(boot_id_file) else panic("no boot id")}")
 }
+
+pub fn one_of_each() -> List<Text> {
+  [
+    hourly("log", "catch_up"),
+    hourly("prune", "run_once", deletes: true),
+    hourly("sync", "run_once"),
+  ]
+}
