@@ -16,7 +16,15 @@ table Change | by: Duration {
   far_ahead  | 9h
 }
 
-type Event = nothing | idle | set_clock(Change) | shutdown(Change) | confirmation | fault | repair
+type Event =
+  | nothing
+  | idle
+  | set_clock(Change)
+  | shutdown(Change)
+  | confirmation
+  | refusal
+  | fault
+  | repair
 
 // Each event may be followed by a call, or else nobody sees it until later.
 type Call = nobody | report | run | run_until_power_cut
@@ -29,6 +37,7 @@ type Model {
   unseen: Duration = 0s,
   is_after_shutdown: Bool = false,
   is_in_doubt: Bool = false,
+  is_disputed: Bool = false,
   // The hour up to which each job has succeeded.
   done: Map<Text, Int> = Map.of(names, name => (copy name, 6)),
 }
@@ -45,7 +54,7 @@ fn Model.shut_down(edit self, clock_change: Duration) {
   if not @is_in_doubt { @is_after_shutdown = true }
 }
 
-fn Model.trust_clock(edit self) { self = Model { done: @done } }
+fn Model.trust_clock(edit self) { self = Model { done: @done, is_disputed: @is_disputed } }
 
 fn Model.apply(edit self, event: Event) {
   match event {
@@ -61,7 +70,14 @@ fn Model.apply(edit self, event: Event) {
     :shutdown(change) => @shut_down(change.by)
     :confirmation => {
       expect run_command("confirm {clock()}").exit_code == 0
+      @is_disputed = false
       @trust_clock()
+    }
+    :refusal => {
+      expect run_command("confirm {clock() - 1h}").exit_code == 1
+      @is_disputed = true
+      @is_after_shutdown = false
+      _ = @look_at_clock()
     }
     :fault => Work.broken = Set.of(["log", "sync"])
     :repair => Work.broken = Set()
@@ -92,7 +108,10 @@ fn Model.check_runs(edit self, is_ahead: Bool, was_cut_short: Bool) {
     // Nothing is repeated, left out or out of order.
     expect start == @done[name] and end > start
     if name == "log" { expect end == start + 1 }
-    if name != "sync" { expect not is_ahead and end <= hour_of(clock()) }
+    if name != "sync" {
+      expect not is_ahead and not @is_disputed and end <= hour_of(clock())
+    }
+
     if not was_cut_short and not Work.broken.has(name) { @done[name] = end }
   }
 }
@@ -107,7 +126,7 @@ fn Model.check_report(self, report: Str, is_ahead: Bool) {
     ended = if is_ahead and name == "sync" { by_uptime + 1 } else { max(by_clock, by_uptime) }
     expect owed.to_int() == max(ended - @done[name], 0)
 
-    must_wait = name != "sync" and (is_ahead or by_clock <= @done[name])
+    must_wait = name != "sync" and (is_ahead or @is_disputed or by_clock <= @done[name])
     if owed != "0" {
       expect status.starts_with(if must_wait { "held" } else { "ready" })
     }
@@ -117,12 +136,13 @@ fn Model.check_report(self, report: Str, is_ahead: Bool) {
 fn Model.check(edit self, call: Call) {
   if call is :nobody { return }
   (is_trusted, is_ahead) = @look_at_clock()
-  exit_code = if is_trusted { 0 } else { 3 }
+  exit_code = if is_trusted and not @is_disputed { 0 } else { 3 }
   Work.runs = []
   match call {
     :nobody | :report => {
       outcome = run_command("report")
       expect outcome.exit_code == exit_code
+      expect outcome.stdout.contains("refused") == @is_disputed
       @check_report(outcome.stdout, is_ahead)
     }
     :run => {
@@ -130,11 +150,13 @@ fn Model.check(edit self, call: Call) {
       outcome = run_command("run --for 1h")
       has_failed = Work.runs.any(line => Work.broken.has(line.cut(' ').0))
       expect outcome.exit_code == if has_failed { 1 } else { exit_code }
+      expect outcome.stderr.contains("refused") == @is_disputed
       @check_runs(is_ahead, was_cut_short: false)
 
       // Running nothing would keep every rule, so the work also has to get done.
       if is_trusted {
-        expect names.all(name => Work.broken.has(name) or @done[name] >= began)
+        free = names.filter(name => name == "sync" or not @is_disputed)
+        expect free.all(name => Work.broken.has(name) or @done[name] >= began)
       }
     }
     :run_until_power_cut => {
@@ -146,8 +168,7 @@ fn Model.check(edit self, call: Call) {
   }
 }
 
-test "the rules hold through any history of shutdowns, jumps and failures" (history: History) {
-  set_time_limit(120s)
+fn check_history(history: [(Event, Call)]) {
   on_station([], () => {
     jobs = [
       hourly("log", "catch_up"),
@@ -167,4 +188,15 @@ test "the rules hold through any history of shutdowns, jumps and failures" (hist
     model.apply(:confirmation)
     model.check(:run)
   })
+}
+
+test "the rules hold through any history of shutdowns, jumps and failures" (history: History) {
+  set_time_limit(120s)
+  check_history(history)
+}
+
+test "the rules hold through any history that begins with a refusal" (history: History) {
+  set_time_limit(120s)
+  opening: History = [(:refusal, :nobody)]
+  check_history(opening + history)
 }
