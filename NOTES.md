@@ -1,7 +1,6 @@
 # Notes
 
 ## Open questions
-- **Should a refused confirmation hold jobs even if the clock was already trusted?** It doesn't, since the time may be mistyped. So a wrong date that was believed stays believed until the clock is set.
 - **Should output.log have a size limit?** It has none, so a noisy command can fill the state disk, which stops every job.
 
 ## Rules that must always hold
@@ -12,6 +11,8 @@
 5. A period counts as completed only if its command succeeded.
 6. A caller starts only jobs that fit in what's left of the time it offered.
 7. Once the clock has been found behind or ahead, and until it's trusted again, no lead of over 5 minutes starts a catch-up or deletion job.
+8. After a refused confirmation, no caller's next check lets a catch-up or deletion job start, until a confirmation succeeds.
+9. A shutdown within `longest_shutdown`, from a clock that was trusted and undisputed, needs no confirmation.
 
 ## Other rules
 - Nothing runs before the first confirmation.
@@ -30,7 +31,8 @@
 - Small steps of the clock add up within a boot, and are a jump once they pass 5 minutes.
 - Time that the machine was on after a boot's last saved check counts as part of the shutdown, and so does a jump in that time. A call with a bad jobs file or a full disk saves none.
 - `report` checks the clock as `run` does, and a jump that it sees is remembered. A caller that a signal stops checks it once more, and may wait up to 5 s to do so.
-- A refused `confirm` checks the clock too, with no allowance for a shutdown. So a mistyped one that's a boot's first call holds jobs until it's typed correctly.
+- A refused `confirm` checks the clock too, with no allowance for a shutdown. So if it's a boot's first call, the time switched off counts as a jump, and other jobs go by the counted time.
+- A refusal is saved even on a full disk, so long as an empty file can be made. If it can't be, `confirm` says that it may hold no jobs.
 - No command starts unless its start can be saved, so a full state disk stops even the jobs that would free it.
 - A job whose progress is damaged doesn't run until the file is mended or removed. A damaged record of the time stops every job until the next confirmation.
 - Progress goes by a job's name, so a renamed job starts again at `from`. After a change of `from` or `period`, one short period may join the old schedule to the new.

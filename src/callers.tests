@@ -74,6 +74,15 @@ test "a slow caller can't save an old record over a jump" {
   })
 }
 
+test "a slow caller can't undo a refusal" {
+  on_station([hourly("log", "catch_up")], () => {
+    exit_code = overtake_report(0s, "confirm 2027-03-01T08:00:00Z") else return
+    expect exit_code == 1
+    expect run_command("run --for 5m").exit_code == 3
+    expect Work.runs.is_empty()
+  })
+}
+
 test "a slow report doesn't keep a caller from an idle job" {
   on_station([hourly("log", "catch_up")], () => {
     exit_code = overtake_report(0s, "run --for 5m") else return

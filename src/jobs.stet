@@ -1,6 +1,6 @@
 // A job, and how far it may rely on a clock that's in doubt.
 import ./schedule { Period, Schedule }
-import ./trust { Judgment }
+import ./trust { Finding, Judgment }
 
 const name_characters = ascii_set_where(c => c is 'a'..='z' | 'A'..='Z' | '0'..='9' | '-' | '_')
 
@@ -11,7 +11,9 @@ pub type Name = Text
 
 pub data Job { name: Name, schedule: Schedule, time_limit: Duration, deletes: Bool, command: Text }
 
-fn Job.is_held(self, judgment: Judgment) -> Bool { judgment.verdict is :ahead and @is_sensitive() }
+fn Job.is_held(self, finding: Finding) -> Bool {
+  @is_sensitive() and (finding.is_disputed or finding.judgment?.verdict == :ahead)
+}
 
 // Whether a wrong date could make the job do lasting harm.
 fn Job.is_sensitive(self) -> Bool { @deletes or @schedule.missed is :catch_up }
@@ -29,29 +31,26 @@ pub fn Job.now(self, judgment: Judgment) -> Moment {
 }
 
 // Returns the period that the job may run for now, if there is one.
-pub fn Job.next_period(self, done_until: Moment?, judgment: Judgment) -> Period? {
-  claim if judgment.verdict is :ahead and (@deletes or @schedule.missed is :catch_up) {
-    result is none
-  }
+pub fn Job.next_period(self, done_until: Moment?, finding: Finding) -> Period? {
+  spec is_sensitive = @deletes or @schedule.missed is :catch_up
+  spec is_in_dispute = is_sensitive and finding.is_disputed
+  claim if finding.judgment is none or is_in_dispute { result is none }
+  claim if finding.judgment?.verdict == :ahead and is_sensitive { result is none }
 
-  claim if judgment.verdict is :trusted {
-    result == @schedule.next_owed(done_until, judgment.clock)
+  claim if finding.judgment is some(seen) and seen.verdict is :trusted and not is_in_dispute {
+    result == @schedule.next_owed(done_until, seen.clock)
   }
 
   // A clock that's behind stops a sensitive job where it is, and doesn't slow any other.
-  claim if judgment.verdict is :behind {
-    is_sensitive = @deletes or @schedule.missed is :catch_up
-    result == @schedule.next_owed(
-      done_until,
-      if is_sensitive { judgment.clock } else { judgment.counted },
-    )
+  claim if finding.judgment is some(seen) and seen.verdict is :behind and not is_in_dispute {
+    result == @schedule.next_owed(done_until, if is_sensitive { seen.clock } else { seen.counted })
   }
 
   // However wild a jump is, it uses up at most one period of the future.
-  claim if judgment.verdict is :ahead and result is some(period) {
-    period.end <= judgment.counted + @schedule.length
+  claim if finding.judgment is some(seen) and seen.verdict is :ahead and result is some(period) {
+    period.end <= seen.counted + @schedule.length
   }
 
-  if @is_held(judgment) { return none }
-  @schedule.next_owed(done_until, @now(judgment))
+  if @is_held(finding) { return none }
+  @schedule.next_owed(done_until, @now(try finding.judgment))
 }

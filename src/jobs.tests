@@ -7,7 +7,8 @@ fn at(hour: Int) -> Moment { Moment.epoch() + 1h * hour }
 fn next_end(missed: Missed, deletes: Bool, verdict: Verdict, clock: Int) -> Moment? {
   hourly = Schedule { from: at(0), length: 1h, missed }
   job = Job { name: "a", schedule: hourly, time_limit: 1m, deletes, command: "true" }
-  job.next_period(at(10), Judgment { verdict, clock: at(clock), counted: at(13) })?.end
+  judgment = Judgment { verdict, clock: at(clock), counted: at(13) }
+  job.next_period(at(10), Finding { judgment, is_disputed: false })?.end
 }
 
 test "a clock that's ahead holds catch-up and deletion jobs" {

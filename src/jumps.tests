@@ -194,13 +194,6 @@ test "a jump is remembered by a confirmation that's refused" {
   })
 }
 
-test "a mistyped confirmation holds nothing if the clock has kept pace with uptime" {
-  on_station(one_of_each(), () => {
-    expect run_command("confirm 2026-03-01T09:00:00Z").exit_code == 1
-    expect offer(0).size == 5
-  })
-}
-
 test "a jump during a command is remembered by a caller that a shutdown stops" {
   on_station(one_of_each(), () => {
     caller = start_command("run --for 5m")

@@ -6,7 +6,7 @@ import ./config { Config }
 import ./report
 import ./runner
 import ./store { Store }
-import ./trust { Judgment }
+import ./trust { Finding }
 import ./wording
 
 // There's no way round the claims of `runner.attempt`.
@@ -22,6 +22,9 @@ claim before Store.confirm_clock(_, stated) {
     options.action is :confirm(time) and time == stated
   }
 }
+
+// Only a confirmation removes a refusal.
+claim never uses io.remove except [Store.confirm_clock]
 
 // Every verdict on the clock goes by the `longest_shutdown` that was read from the jobs file,
 // except that a refused confirmation allows for none.
@@ -64,10 +67,10 @@ table Outcome    | exit_code: u8 {
   clock_in_doubt | 3
 }
 
-fn Outcome.of(judgment: Judgment?, has_failures: Bool) -> Outcome {
+fn Outcome.of(finding: Finding?, has_failures: Bool) -> Outcome {
   if has_failures {
     :failed
-  } else if judgment?.verdict == :trusted {
+  } else if finding is some(found) and not found.needs_attention() {
     :fine
   } else {
     :clock_in_doubt
@@ -94,23 +97,26 @@ fn run_jobs(state: Store, jobs_file: Path, offer: Offer) -> Outcome {
   })
 
   if received is some(signal) { Signals.exit_with_signal(signal) }
-  if summary.judgment?.verdict != :trusted {
-    io.print_error("chores: {wording.clock(summary.judgment)}")
+  if summary.finding.needs_attention() {
+    io.print_error("chores: {wording.clock(summary.finding)}")
   }
 
-  Outcome.of(summary.judgment, summary.has_failures)
+  Outcome.of(summary.finding, summary.has_failures)
 }
 
 fn print_report(state: Store, setup: Config) -> Outcome {
   owed = report.prepare(state, setup)
   Console.print(owed.text)
-  Outcome.of(owed.judgment, owed.has_failures)
+  Outcome.of(owed.finding, owed.has_failures)
 }
 
 fn confirm_clock(state: Store, stated: Moment) -> Outcome {
   state.confirm_clock(stated) catch store.WrongTime(wrong) {
     says = wording.moment(wrong.clock)
     io.print_error("chores: not confirmed, since the clock says {says}. Set it first.")
+    if wrong.unsaved is some(cause) {
+      io.print_error("chores: the refusal couldn't be saved, so it may hold no jobs: {cause}")
+    }
 
     // This remembers any jump. A person disputes the clock, so no shutdown excuses its lead.
     _ = state.check_clock(longest_shutdown: 0s)

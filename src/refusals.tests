@@ -99,6 +99,26 @@ test "a refusal is remembered while the record of the time is damaged" {
   })
 }
 
+test "a refusal that can't be saved says so" {
+  on_station(one_of_each(), () => {
+    main_host().edit_disk(disk => { disk.denied = ["/var/lib/chores/clock/refused"] })
+    outcome = run_command("confirm 2026-01-02T00:00:00Z")
+    expect outcome.exit_code == 1 and outcome.stderr.starts_with("chores: not confirmed")
+    expect outcome.stderr.contains("the refusal couldn't be saved")
+  })
+}
+
+test "after a kill, a power cut or a bad disk, a refusal that was announced still stands" {
+  set_time_limit(120s)
+  on_station(one_of_each(), () => {
+    told = simulate(() => run_command("confirm 2026-01-02T00:00:00Z")).stderr
+    reboot(1m)
+    if told.contains("not confirmed") and not told.contains("couldn't be saved") {
+      expect offer(3) == ["sync 03-01T06 03-01T09"]
+    }
+  })
+}
+
 test "a time that can't be read holds nothing" {
   on_station(one_of_each(), () => {
     reboot(1h)

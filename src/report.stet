@@ -4,17 +4,18 @@ import ./config { Config }
 import ./jobs { Job }
 import ./progress { Progress }
 import ./store { Store }
-import ./trust { Judgment }
+import ./trust { Finding }
 import ./wording
 
-pub data Report { text: Text, judgment: Judgment?, has_failures: Bool }
+pub data Report { text: Text, finding: Finding?, has_failures: Bool }
 
 // It's most needed when something is wrong, so it goes on past state that can't be used.
 pub fn prepare(state: Store, setup: Config) -> Report {
-  var judgment: Judgment? = none, has_failures = false
+  var finding: Finding? = none, has_failures = false
   heading = {
-    judgment = state.check_clock(setup.longest_shutdown)
-    wording.clock(judgment)
+    checked = state.check_clock(setup.longest_shutdown)
+    finding = checked
+    wording.clock(checked)
   } catch e {
     has_failures = true
     "The clock can't be checked, so no job runs: {e}"
@@ -22,19 +23,19 @@ pub fn prepare(state: Store, setup: Config) -> Report {
 
   var rows: List<List<Text>> = [["JOB", "OWED", "SINCE", "NEEDS", "STATUS"]]
   for job in setup.jobs {
-    rows.push(row(state, job, judgment) catch e {
+    rows.push(row(state, job, finding) catch e {
       has_failures = true
       [job.name, "?", "?", "?", "{e}"]
     })
   }
 
   listing = unicode.format_table(rows, [:left, :right, :left, :right])
-  Report { text: "{heading}\n\n{listing.trim_end()}", judgment, has_failures }
+  Report { text: "{heading}\n\n{listing.trim_end()}", finding, has_failures }
 }
 
-fn row(state: Store, job: Job, judgment: Judgment?) -> List<Text> {
+fn row(state: Store, job: Job, finding: Finding?) -> List<Text> {
   (record, is_running) = look_at(state, job)
-  now = match judgment {
+  now = match finding?.judgment {
     // A clock that's behind may hold a job up, but doesn't lessen what it owes.
     some(seen) if seen.verdict is :behind => seen.counted
     some(seen) => job.now(seen)
@@ -52,7 +53,7 @@ fn row(state: Store, job: Job, judgment: Judgment?) -> List<Text> {
     :run_once => job.time_limit
   }
 
-  may_run = judgment is some(seen) and job.next_period(record.done_until, seen) is not none
+  may_run = finding is some(seen) and job.next_period(record.done_until, seen) is not none
   readiness = if may_run { "ready" } else { "held" }
   status = if is_running { "running" } else { readiness + last_attempt(record) }
   [job.name, "{owed}", wording.moment(oldest.start), wording.duration(needs), status]

@@ -7,10 +7,10 @@ import ./jobs { Job }
 import ./schedule { Period }
 import ./shell { Ending }
 import ./store { Claim, Store }
-import ./trust { Allowance, Judgment }
+import ./trust { Allowance, Finding }
 import ./wording
 
-pub data Summary { judgment: Judgment?, has_failures: Bool }
+pub data Summary { finding: Finding, has_failures: Bool }
 
 type Shift {
   state: Store,
@@ -43,23 +43,24 @@ pub fn run(state: Store, setup: Config, offer: Duration, began: MonotonicTime) -
   loop {
     invariant not shift.budget.is_first_turn or shell.run never called
 
-    judgment = as_cleanup(() => state.check_clock(setup.longest_shutdown))
-    has_worked = not tasks.is_canceled() and judgment is some(current) and shift.work_round(current)
+    finding = as_cleanup(() => state.check_clock(setup.longest_shutdown))
+    has_worked =
+      not tasks.is_canceled() and finding.judgment is not none and shift.work_round(finding)
     if not has_worked {
-      return Summary { judgment, has_failures: not shift.failed.is_empty() }
+      return Summary { finding, has_failures: not shift.failed.is_empty() }
     }
   }
 }
 
 // Returns whether it started anything.
-fn Shift.work_round(edit self, judgment: Judgment) -> Bool {
+fn Shift.work_round(edit self, finding: Finding) -> Bool {
   claim result or shell.run never called
   claim @budget.offer == old @budget.offer and @budget.began == old @budget.began
   claim @budget.is_first_turn == (old @budget.is_first_turn and shell.run never called)
   claim before shell.run(job, _, _) { has_time_for(job, old @budget) }
 
   var has_worked = false
-  for job in @list_overdue(judgment) {
+  for job in @list_overdue(finding) {
     invariant @budget.is_first_turn == (old @budget.is_first_turn and shell.run never called)
 
     if tasks.is_canceled() { break }
@@ -72,7 +73,7 @@ fn Shift.work_round(edit self, judgment: Judgment) -> Bool {
 
 // The job that has waited longest comes first, so neither a backlog nor a job that keeps failing
 // can take every offer. This takes no locks, so `attempt` has to look again.
-fn Shift.list_overdue(edit self, judgment: Judgment) -> List<Job> {
+fn Shift.list_overdue(edit self, finding: Finding) -> List<Job> {
   var overdue = List<(Size, Job)>()
   for job in copy @setup.jobs {
     if @failed.has(job.name) { continue }
@@ -82,7 +83,7 @@ fn Shift.list_overdue(edit self, judgment: Judgment) -> List<Job> {
     }
 
     @latest_turn = max(@latest_turn, record.turn)
-    if job.next_period(record.done_until, judgment) is not none { overdue.push((record.turn, job)) }
+    if job.next_period(record.done_until, finding) is not none { overdue.push((record.turn, job)) }
   }
 
   overdue.sorted_by(entry => entry.0).map(entry => entry.1)
@@ -140,10 +141,12 @@ fn attempt(
     if job.schedule.missed is :catch_up { covered.end - covered.start <= job.schedule.length }
   }
 
-  // Catch-up and deletion need a clock that isn't ahead, and a period that has ended by it.
+  // Catch-up and deletion need a clock that isn't ahead or disputed, by which the period has ended.
   claim before shell.run(started, covered, _) {
     if started.deletes or started.schedule.missed is :catch_up {
-      last Store.check_clock returned some(seen)
+      last Store.check_clock returned checked
+        and not checked.is_disputed
+        and checked.judgment is some(seen)
         and seen.verdict is not :ahead
         and covered.end <= seen.clock
     }
@@ -172,9 +175,9 @@ fn attempt(
   held = try state.try_claim(job.name)
   found = state.progress_of(job.name)
 
-  // The clock may have jumped during the previous command.
-  judgment = try state.check_clock(longest_shutdown)
-  period = try job.next_period(found.done_until, judgment)
+  // The clock may have jumped, or been disputed, during the previous command.
+  finding = state.check_clock(longest_shutdown)
+  period = try job.next_period(found.done_until, finding)
 
   // If the disk can't be written, it's better to find out before the work than after it.
   var record = copy found

@@ -1,6 +1,7 @@
 // The state folder, which all callers share.
 //
 //     clock/anchor.json          the last trusted time
+//     clock/refused              there from a refused confirmation until one succeeds
 //     jobs/NAME/progress.json    how far the job has got
 //     jobs/NAME/output.log       what its latest command printed
 //     jobs/NAME/work/            where its commands start
@@ -11,7 +12,7 @@ import io
 import json { Json }
 import ./machine
 import ./progress { Progress }
-import ./trust { Allowance, Anchor, Judgment }
+import ./trust { Allowance, Anchor, Finding }
 
 // The clock's lock is only held for one save. A caller that's suspended with it mustn't hang every
 // login.
@@ -19,7 +20,8 @@ const clock_lock_wait = 10s
 
 pub data Store { folder: Path }
 
-pub data WrongTime { clock: Moment }
+// A refused confirmation. `unsaved` says why the refusal couldn't be saved, if it couldn't.
+pub data WrongTime { clock: Moment, unsaved: io.Error? = none }
 
 pub data Damaged { file: Text, reason: json.Error }
 
@@ -27,28 +29,30 @@ pub Damaged is Shown {
   fn text(self) -> LogLine { "{@file} is damaged: {@reason}" }
 }
 
-// Returns none if the clock has never been confirmed. The verdict is saved before anyone acts on
-// it, so that a reboot can't hide a jump.
-pub fn Store.check_clock(self, longest_shutdown: Allowance) -> Judgment? {
+// The verdict is saved before anyone acts on it, so that a reboot can't hide a jump.
+pub fn Store.check_clock(self, longest_shutdown: Allowance) -> Finding {
   // The record and the machine are read under the same lock that the record is saved under.
   claim Store.lock_clock.calls.size <= 1
   claim before machine.read() { Store.lock_clock returned _ }
 
   // It judges the saved record by what the machine says, and saves the record that results.
-  claim if succeeds and result is some(given) {
+  claim if succeeds and result.judgment is some(given) {
     last ClockLock.load returned some(found)
       and last machine.read returned reading
       and last ClockLock.save(_, saved) returned _
       and (saved, given) == trust.judged(found, reading, longest_shutdown)
   }
 
-  claim if succeeds and result is none { last ClockLock.load returned none }
+  claim if succeeds and result.judgment is none { last ClockLock.load returned none }
+
+  // Every check looks for a refusal afresh, and one that can't look doesn't answer.
+  claim if succeeds { last io.exists returned result.is_disputed }
 
   held = @lock_clock()
-  var anchor = try held.load()
+  var anchor = held.load() else return Finding { judgment: none, is_disputed: held.has_refusal() }
   judgment = anchor.judge(machine.read(), longest_shutdown)
   held.save(anchor)
-  judgment
+  Finding { judgment, is_disputed: held.has_refusal() }
 }
 
 pub fn Store.confirm_clock(self, stated: Moment) {
@@ -57,24 +61,43 @@ pub fn Store.confirm_clock(self, stated: Moment) {
     last machine.read returned reading and trust.confirm(reading, stated) == saving
   }
 
-  claim if succeeds { ClockLock.save returned _ }
+  claim if succeeds { ClockLock.save returned _ and io.remove returned _ }
+
+  // A refusal is saved, or says that it wasn't. It's removed only once a confirmation is saved.
+  claim if fails WrongTime { unsaved: none, .. } {
+    last io.open_to_write(_, creates, is_durable) returned _ and creates and is_durable
+  }
+
+  claim before io.remove(_, _) { ClockLock.save returned _ }
 
   held = @lock_clock()
   reading = machine.read()
-  anchor = trust.confirm(reading, stated) else fail WrongTime { clock: reading.clock }
+  anchor = trust.confirm(reading, stated) else {
+    held.save_refusal() catch e { fail WrongTime { clock: reading.clock, unsaved: e } }
+    fail WrongTime { clock: reading.clock }
+  }
+
   held.save(anchor)
+  held.remove_refusal()
 }
 
-// The sole right to read and save the anchor, until it's dropped.
-type ClockLock { anchor_file: Path, lock: io.Lock }
+// The sole right to read and change what's in clock/, until it's dropped.
+type ClockLock { anchor_file: Path, refusal_file: Path, lock: io.Lock }
 
 fn Store.lock_clock(self) -> ClockLock {
   claim before io.lock(shared: is_shared) { not is_shared }
 
   folder: Path = "{@folder}/clock"
   io.make_folders(folder)
-  ClockLock { anchor_file: "{folder}/anchor.json", lock: io.lock("{folder}/", clock_lock_wait) }
+  lock = io.lock("{folder}/", clock_lock_wait)
+  ClockLock { anchor_file: "{folder}/anchor.json", refusal_file: "{folder}/refused", lock }
 }
+
+// A refusal is an empty file, so that it can be saved on a full disk, and whether or not there's an
+// anchor that can be read.
+fn ClockLock.save_refusal(self) { _ = io.open_to_write(@refusal_file) }
+fn ClockLock.has_refusal(self) -> Bool { io.exists(@refusal_file) }
+fn ClockLock.remove_refusal(self) { io.remove(@refusal_file) }
 
 fn ClockLock.load(self) -> Anchor? { load<Anchor>(@anchor_file) }
 

@@ -19,6 +19,16 @@ pub type Verdict = trusted | behind | ahead
 
 pub data Judgment { verdict: Verdict, clock: Moment, counted: Moment }
 
+// What a check finds.
+pub data Finding {
+  // This is none if the clock has never been confirmed.
+  judgment: Judgment?,
+  // A confirmation has been refused, and none has succeeded since.
+  is_disputed: Bool,
+}
+
+pub fn Finding.needs_attention(self) -> Bool { @is_disputed or @judgment?.verdict != :trusted }
+
 // What callers remember about the time. It was `counted` at this `uptime` of this boot.
 pub type Anchor {
   boot_id: Text,
