@@ -1,4 +1,5 @@
 // A simulated station for tests that run the real main. Its clock starts at 2027-03-01 09:00.
+import io
 import json
 import sockets
 import system
@@ -11,6 +12,7 @@ const boot_id_file = "/proc/sys/kernel/random/boot_id"
 
 pub port Work {
   begin(job: Str, period: Str) -> Bool
+  output_size(job: Str) -> Size
   end(job: Str)
   boot(nanoseconds: Int)
   booted_at() -> Int
@@ -22,6 +24,8 @@ pub shared type Observer {
   pub running: Set<Text> = Set(),
   pub has_overlap: Bool = false,
   pub broken: Set<Text> = Set(),
+  // How many bytes each job prints.
+  pub output_sizes: Map<Text, Size> = Map(),
   pub latest_boot: Int = 0,
 }
 
@@ -31,6 +35,8 @@ pub Observer is Work {
     if not @running.add(job) { @has_overlap = true }
     not @broken.has(job)
   }
+
+  fn output_size(self, job: Str) -> Size { @output_sizes.get(job) else 0 }
 
   fn end(edit self, job: Str) { @running.swap_remove(job) }
 
@@ -62,6 +68,9 @@ fn chores() -> u8 {
 // Turns 2027-03-01T06:00:00Z into 03-01T06.
 fn day_and_hour(timestamp: Str) -> Str { timestamp[5..13] }
 
+// What a command prints. Its period is a prime, so that a cut in the wrong place shows.
+pub fn output(size: Size) -> List<u8> { List.filled_by(size, at => u8(at % 251)) }
+
 // Stands in for the shell. Every command takes 10 s, and that of a job named "stubborn" ignores
 // SIGTERM.
 fn shell() -> u8 {
@@ -69,6 +78,8 @@ fn shell() -> u8 {
   start = Env.get("CHORE_START") else panic("no start")
   end = Env.get("CHORE_END") else panic("no end")
   works = Work.begin(name, "{day_and_hour(start)} {day_and_hour(end)}")
+  size = Work.output_size(name)
+  if size > 0 { io.write_stdout(output(size)) catch _ {} }  // It goes on if the disk is full.
   slept = if name == "stubborn" {
     sockets.receive_signals([:term], _ => tasks.sleep(10s))
   } else {

@@ -1,0 +1,58 @@
+// What's kept of a command's output.
+import server/scenarios { main_host, read_file_bytes, run_command, start_command, wait }
+import ./station { Observer, Work, hourly, on_station, output }
+
+with scenarios, Work = Observer {}
+
+const limit = 1_048_576
+const log_file = "/var/lib/chores/jobs/noisy/output.log"
+
+type OutputSize = Int where 0 <= it <= 3 * limit
+type Ending = success | failure | time_limit | signal
+
+fn has_end_of_output(size: Size) -> Bool {
+  read_file_bytes(log_file) is some(kept) and kept == output(size).last_items(limit)
+}
+
+fn check_log(size: OutputSize, ending: Ending, fills_disk: Bool) {
+  time_limit = if ending is :time_limit { "8s" } else { "15s" }
+  on_station(
+    [hourly("noisy", "run_once", time_limit: time_limit), hourly("sync", "run_once")],
+    () => {
+      Work.output_sizes["noisy"] = size
+      if ending is :failure { Work.broken = Set.of(["noisy"]) }
+      caller = start_command("run --for 5m")
+      wait(5s)
+      if fills_disk {
+        main_host().edit_disk(disk => { disk.free_bytes = 0 })
+      }
+
+      if ending is :signal { caller.signal(:term) }
+
+      (exit_code, status) = match ending {
+        :success => (0, "next due 2027-03-01T10:00:00Z")
+        :failure => (1, "exited with 1")
+        :time_limit => (1, "was stopped at its time limit")
+        :signal => (143, "was stopped with its caller")
+      }
+
+      expect caller.wait_for_exit(1m) == exit_code
+      expect has_end_of_output(size)
+      expect run_command("report").stdout.lines().last_items(2)[0].ends_with(status)
+      expect caller.stdout().contains("sync: done") == (ending is not :signal)
+    },
+  )
+}
+
+test "a log keeps just its end, and the result is saved" (size: OutputSize, ending: Ending) {
+  set_time_limit(120s)
+  check_log(size, ending, fills_disk: false)
+}
+
+test "a log is cut only once it's over the limit" {
+  check_log(limit + each(-1, 0, 1), :success, fills_disk: false)
+}
+
+test "a log that has filled the disk is cut, and other jobs go on" {
+  check_log(each(limit + 100_000, 3 * limit), each(Ending.all), fills_disk: true)
+}
