@@ -1,7 +1,7 @@
 # Notes
 
 ## Open questions
-- **Should output.log have a size limit?** It has none, so a noisy command can fill the state disk, which stops every job.
+- **Should a log be cut below 1,048,576 bytes if the disk is still full?** It isn't, since it may say what filled the disk. So a disk that had no more than about that much free stays full, and jobs stop until someone makes room.
 
 ## Rules that must always hold
 1. A completed period is never run again, whatever the clock does.
@@ -30,10 +30,11 @@
 - A jump doesn't stop a command that's already running.
 - Small steps of the clock add up within a boot, and are a jump once they pass 5 minutes.
 - Time that the machine was on after a boot's last saved check counts as part of the shutdown, and so does a jump in that time. A call with a bad jobs file or a full disk saves none.
-- `report` checks the clock as `run` does, and a jump that it sees is remembered. A caller that a signal stops checks it once more, and may wait up to 5 s to do so.
+- `report` checks the clock as `run` does, and a jump that it sees is remembered. A caller that a signal stops checks it once more, and may wait up to 5 s to do so. It gives up 10 s after the signal, even if cutting a huge log has left no time for that.
 - A refused `confirm` checks the clock too, with no allowance for a shutdown. So if it's a boot's first call, the time switched off counts as a jump, and other jobs go by the counted time.
 - A refusal is saved even on a full disk, so long as an empty file can be made. If it can't be, `confirm` says that it may hold no jobs.
 - No command starts unless its start can be saved, so a full state disk stops even the jobs that would free it.
+- `run` mentions a log that can't be cut, but that doesn't change its exit code.
 - A job whose progress is damaged doesn't run until the file is mended or removed. A damaged record of the time stops every job until the next confirmation.
 - Progress goes by a job's name, so a renamed job starts again at `from`. After a change of `from` or `period`, one short period may join the old schedule to the new.
 - Periods have a fixed length, so a day is always 24 hours, and there are no calendar months.

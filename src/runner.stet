@@ -4,11 +4,16 @@ import tasks
 import ./budget { Budget }
 import ./config { Config }
 import ./jobs { Job }
+import ./progress { Progress }
 import ./schedule { Period }
 import ./shell { Ending }
 import ./store { Claim, Store }
 import ./trust { Allowance, Finding }
 import ./wording
+
+// How long a caller that a signal has stopped may take to check the clock. That needs time of its
+// own, since cutting a huge log can use up all that `as_cleanup` allows.
+const last_check_wait = 5s
 
 pub data Summary { finding: Finding, has_failures: Bool }
 
@@ -43,7 +48,12 @@ pub fn run(state: Store, setup: Config, offer: Duration, began: MonotonicTime) -
   loop {
     invariant not shift.budget.is_first_turn or shell.run never called
 
-    finding = as_cleanup(() => state.check_clock(setup.longest_shutdown))
+    finding = if tasks.is_canceled() {
+      tasks.uncanceled(last_check_wait, () => state.check_clock(setup.longest_shutdown))
+    } else {
+      as_cleanup(() => state.check_clock(setup.longest_shutdown))
+    }
+
     has_worked =
       not tasks.is_canceled() and finding.judgment is not none and shift.work_round(finding)
     if not has_worked {
@@ -172,6 +182,9 @@ fn attempt(
     last Claim.save(_, saving) returned _ and saving.done_until == covered.end
   }
 
+  // However a command ends, and even if that can't be saved, it tries to cut the log.
+  claim after shell.run(_, _, _) returned _ { Claim.cut_log called }
+
   held = try state.try_claim(job.name)
   found = state.progress_of(job.name)
 
@@ -198,6 +211,18 @@ fn attempt(
   }
 
   // A signal mustn't stop this, or a completed period would run again.
-  as_cleanup(() => held.save(record))
+  tasks.uncanceled(forever, () => wrap_up(job, held, record))
   (period, ending)
+}
+
+// The result is saved first, so that no trouble with the log can lose it. But if the log has filled
+// the disk, there's room for the result only after the cut.
+fn wrap_up(job: Job, held: Claim, record: Progress) {
+  var is_saved = true
+  held.save(record) catch _ { is_saved = false }
+  held.cut_log() catch e {
+    io.print_error("chores: {job.name}: its log couldn't be cut: {e}")
+  }
+
+  if not is_saved { held.save(record) }
 }

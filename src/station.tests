@@ -79,7 +79,12 @@ fn shell() -> u8 {
   end = Env.get("CHORE_END") else panic("no end")
   works = Work.begin(name, "{day_and_hour(start)} {day_and_hour(end)}")
   size = Work.output_size(name)
-  if size > 0 { io.write_stdout(output(size)) catch _ {} }  // It goes on if the disk is full.
+
+  // It goes on if the disk is full.
+  if size > 0 {
+    io.write_stdout(output(size)) catch _ {}
+  }
+
   slept = if name == "stubborn" {
     sockets.receive_signals([:term], _ => tasks.sleep(10s))
   } else {

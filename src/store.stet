@@ -3,7 +3,7 @@
 //     clock/anchor.json          the last trusted time
 //     clock/refused              there from a refused confirmation until one succeeds
 //     jobs/NAME/progress.json    how far the job has got
-//     jobs/NAME/output.log       what its latest command printed
+//     jobs/NAME/output.log       the end of what its latest command printed
 //     jobs/NAME/work/            where its commands start
 //
 // clock/ and jobs/NAME/ are also the locks on what's in them. The kernel releases a lock however
@@ -17,6 +17,8 @@ import ./trust { Allowance, Anchor, Finding }
 // The clock's lock is only held for one save. A caller that's suspended with it mustn't hang every
 // login.
 const clock_lock_wait = 10s
+
+const max_log_bytes = 1_048_576
 
 pub data Store { folder: Path }
 
@@ -136,6 +138,23 @@ pub fn Claim.save(self, record: Progress) {
   claim if succeeds { is_saved(record) }
 
   io.save("{@folder}/progress.json", json.encode(record))
+}
+
+// Keeps only the end of the log. It works in place, since the log may have filled the disk.
+pub fn Claim.cut_log(self) {
+  found = io.stat(@log_file()) else return
+  if found.size <= max_log_bytes { return }
+
+  log = io.open_to_write(@log_file(), create: false)
+  end = log.read_exact(found.size - max_log_bytes, max_log_bytes) else fail log.error(:changed)
+  log.write_at(0, end) catch io.Error { reason: :full, .. } {
+    // Even overwriting takes room, if the file has holes or the disk copies on write.
+    log.resize(0)
+    log.write_at(0, end)
+  }
+
+  log.resize(max_log_bytes)
+  log.sync()
 }
 
 pub fn Claim.log_file(self) -> Path { "{@folder}/output.log" }
