@@ -1,7 +1,8 @@
 // How a caller's time is shared among the jobs.
+import json
 import sim
 import server/scenarios { CommandResult, read_file, run_command, wait, write_file }
-import ./station { Observer, Work, hourly, on_station }
+import ./station { Observer, Work, hourly, on_station, one_of_each }
 
 with scenarios, Work = Observer {}
 
@@ -83,5 +84,21 @@ test "a job whose progress is damaged doesn't start over, or stop the others" {
     outcome = run_command("run --for 5m")
     expect outcome.exit_code == 1 and outcome.stderr.contains("is damaged")
     expect Work.runs == ["sync 03-01T06 03-01T09"]
+  })
+}
+
+fn write_counts(job: Str, attempts: Size, turn: Size) {
+  record = json.object().put("status", "idle").put("attempts", attempts).put("turn", turn)
+  write_file("/var/lib/chores/jobs/{job}/progress.json", record.finish())
+}
+
+test "the largest counts stop no job" {
+  on_station(one_of_each(), () => {
+    largest = 72_057_594_037_927_936
+    (attempts, turn) = each((largest, largest), (largest, 1), (0, largest))
+    write_counts("prune", attempts, turn)
+    expect run_command("run --for 5m").exit_code == 0
+    expect Work.runs[..3]
+      == ["log 03-01T06 03-01T07", "sync 03-01T06 03-01T09", "prune 03-01T06 03-01T09"]
   })
 }
