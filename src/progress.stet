@@ -1,4 +1,6 @@
 // What's remembered about one job.
+must not panic
+
 import json { Json }
 import ./schedule { Period }
 

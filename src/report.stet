@@ -1,4 +1,6 @@
 // Lists what's still owed.
+must not panic
+
 import unicode
 import ./config { Config }
 import ./jobs { Job }

@@ -1,4 +1,6 @@
 // Spends the time that one caller has offered.
+must not panic
+
 import io
 import tasks
 import ./budget { Budget }
