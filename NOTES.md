@@ -21,6 +21,7 @@
 - A caller's first job may have the whole offer, if it starts within a second. `run` says nothing of a job that doesn't fit, and the report calls it ready.
 - A short offer doesn't shorten the wait for the clock's lock, so `run --for 1s` can take 10 s.
 - Overdue jobs take turns, one period each, starting with the one that was started longest ago.
+- `turn` and `attempts` stop growing at 2^56, which only an edited progress.json reaches. Jobs whose turns have got there go in the order of the jobs file.
 - A caller passes over a job that another holds, and leaves when there's nothing more that it can start. `report` holds an interrupted job for an instant, to see whether it's running.
 - A caller doesn't retry a job that failed for it. There's no limit on tries by later callers.
 - An offer runs from the start of the call, and time spent waiting comes out of it. A job that stops fitting while its caller waits is left for the next caller, and that isn't a failure.

@@ -100,5 +100,8 @@ test "the largest counts stop no job" {
     expect run_command("run --for 5m").exit_code == 0
     expect Work.runs[..3]
       == ["log 03-01T06 03-01T07", "sync 03-01T06 03-01T09", "prune 03-01T06 03-01T09"]
+
+    // What was saved can be read back.
+    expect run_command("run --for 5m") == CommandResult {}
   })
 }

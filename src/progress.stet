@@ -31,7 +31,7 @@ pub fn Progress.new() -> Progress {
 
 pub fn Progress.start(edit self, turn: Size) {
   @status = :started
-  @attempts += 1
+  @attempts = next_count(@attempts)
   @turn = turn
 }
 
@@ -45,3 +45,6 @@ pub fn Progress.complete(edit self, period: Period) {
 }
 
 pub fn Progress.note_failure(edit self, reason: Str) { @status = :failed(reason) }
+
+// Counts stop at the largest that can be saved. Only an edited file gets that far.
+pub fn next_count(count: Size) -> Size { Size.of(count + 1) else count }

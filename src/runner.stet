@@ -103,7 +103,7 @@ fn Shift.list_overdue(edit self, finding: Finding) -> List<Job> {
 
 // Returns false if the job turned out to be taken, done or held, or no longer fits.
 fn Shift.give_turn(edit self, job: Job) -> Bool {
-  @latest_turn += 1
+  @latest_turn = progress.next_count(@latest_turn)
   tried = attempt(@state, job, @setup.longest_shutdown, edit @budget, @latest_turn) catch e {
     @give_up_on(job, "{e}")
     return true
