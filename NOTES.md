@@ -1,7 +1,8 @@
 # Notes
 
 ## Open questions
-- **Should a log be cut below 1,048,576 bytes if the disk is still full?** It isn't, since it may say what filled the disk. So a disk that had no more than about that much free stays full, and jobs stop until someone makes room.
+- **Should a partial run ever go ahead of other work?** It doesn't, as the ticket says. So while every offer is used up by a backlog, or by a job that keeps failing, a `prune` that could only run in part doesn't run at all. `--only prune` leaves out the jobs that it doesn't wait for.
+- **Should a period that was completed early release other jobs?** It does, since it's a saved completion. While the clock is ahead, a `run_once` job that doesn't delete may run one period early, so a `prune` that waits for it may later delete readings that it never saw. A `catch_up` job never runs early.
 
 ## Rules that must always hold
 1. A completed period is never run again, whatever the clock does.
@@ -13,6 +14,8 @@
 7. Once the clock has been found behind or ahead, and until it's trusted again, no lead of over 5 minutes starts a catch-up or deletion job.
 8. After a refused confirmation, no caller's next check lets a catch-up or deletion job start, until a confirmation succeeds.
 9. A shutdown within `longest_shutdown`, from a clock that was trusted and undisputed, needs no confirmation.
+10. No command starts for a period unless every job in its `after` has reached that period's end.
+11. Waiting never makes a job skip or repeat a period.
 
 ## Other rules
 - Nothing runs before the first confirmation.
@@ -20,7 +23,10 @@
 - An interrupted period, a success that can't be saved and a command that leaves a process running are all tried again. A period is interrupted if its caller gets a signal before it has seen the command exit.
 - A caller's first job may have the whole offer, if it starts within a second. `run` says nothing of a job that doesn't fit, and the report calls it ready.
 - A short offer doesn't shorten the wait for the clock's lock, so `run --for 1s` can take 10 s.
-- Overdue jobs take turns, one period each, starting with the one that was started longest ago.
+- Jobs that may start take turns in rounds, one period each, starting with the one that was started longest ago. One that's released during a round joins the next. Runs under `--only` count as turns too.
+- A run is partial only if the jobs in its `after` cut it short, and not if the clock does. Partial runs take turns among themselves, and after each the caller looks for other work again.
+- Only the jobs that `after` names are looked at. One that's held or failing still releases the periods that it has already reached.
+- A mistake in any job's `after` stops `run --only` too.
 - `turn` and `attempts` stop growing at 2^56, which only an edited progress.json reaches. Jobs whose turns have got there go in the order of the jobs file.
 - A caller passes over a job that another holds, and leaves when there's nothing more that it can start. `report` holds an interrupted job for an instant, to see whether it's running.
 - A caller doesn't retry a job that failed for it. There's no limit on tries by later callers.
@@ -30,11 +36,12 @@
 - Ctrl-C, SIGTERM, SIGHUP and a caller's death all stop its command. Chores ignores Ctrl-Z.
 - A jump doesn't stop a command that's already running.
 - Small steps of the clock add up within a boot, and are a jump once they pass 5 minutes.
-- Time that the machine was on after a boot's last saved check counts as part of the shutdown, and so does a jump in that time. A call with a bad jobs file or a full disk saves none.
+- Time that the machine was on after a boot's last saved check counts as part of the shutdown, and so does a jump in that time. A call with a bad jobs file, an unknown name after `--only` or a full disk saves none.
 - `report` checks the clock as `run` does, and a jump that it sees is remembered. A caller that a signal stops checks it once more, and may wait up to 5 s to do so. It gives up 10 s after the signal, even if cutting a huge log has left no time for that.
 - A refused `confirm` checks the clock too, with no allowance for a shutdown. So if it's a boot's first call, the time switched off counts as a jump, and other jobs go by the counted time.
 - A refusal is saved even on a full disk, so long as an empty file can be made. If it can't be, `confirm` says that it may hold no jobs.
 - No command starts unless its start can be saved, so a full state disk stops even the jobs that would free it.
+- A log is never cut below 1,048,576 bytes, even if the disk is still full. Jobs then stop until someone makes room.
 - `run` mentions a log that can't be cut, but that doesn't change its exit code.
 - A job whose progress is damaged doesn't run until the file is mended or removed. A damaged record of the time stops every job until the next confirmation.
 - Progress goes by a job's name, so a renamed job starts again at `from`. After a change of `from` or `period`, one short period may join the old schedule to the new.
