@@ -1,7 +1,9 @@
 // Reads the technician's list of jobs.
+import graph
 import json { Json }
+import system
 import time
-import ./jobs { Job, Name }
+import ./jobs { Job, Name, Prerequisite }
 import ./schedule { Length, Missed, Schedule }
 import ./trust { Allowance }
 
@@ -32,6 +34,7 @@ data Entry {
   deletes: Bool,
   time_limit: Span,
   command: ShellLine,
+  after: List<Text> = [],
 }
 
 type Entries = List<Entry>
@@ -39,17 +42,44 @@ type Entries = List<Entry>
 
 data ConfigFile is Json { longest_shutdown: Span = Span { length: 72h }, jobs: Entries }
 
-pub fn parse(contents: [u8]) -> Config {
-  file = json.decode_strict<ConfigFile>(contents)
-  Config { longest_shutdown: file.longest_shutdown.length, jobs: file.jobs.map(job_of) }
+// A mistake in what the jobs wait for.
+pub data BadOrder { message: Text }
+
+pub BadOrder is Shown {
+  fn text(self) -> LogLine { system.unquoted_line(@message) }
 }
 
-fn job_of(entry: Entry) -> Job {
+pub fn parse(contents: [u8]) -> Config {
+  file = json.decode_strict<ConfigFile>(contents)
+  known = Map.of(
+    file.jobs,
+    entry => (Text(entry.name), Prerequisite { name: entry.name, from: entry.from }),
+  )
+  listed = file.jobs.map(entry => job_of(entry, known))
+  refuse_cycles(listed)
+  Config { longest_shutdown: file.longest_shutdown.length, jobs: listed }
+}
+
+fn refuse_cycles(listed: [Job]) {
+  waits = listed.flat_map(job => job.after.map(other => (copy job.name, copy other.name)))
+  if graph.dependency_order(listed.map(job => copy job.name), waits) is :cycle(names) {
+    fail BadOrder { message: "these jobs wait for themselves, in a cycle: {names.join(", ")}" }
+  }
+}
+
+fn job_of(entry: Entry, known: Map<Text, Prerequisite>) -> Job {
+  var after = List<Prerequisite>()
+  for name in Set.of(entry.after) {
+    after.push(known.get(name)
+      else fail BadOrder { message: "{entry.name} waits for \"{name}\", but no job has that name" })
+  }
+
   Job {
     name: entry.name,
     schedule: Schedule { from: entry.from, length: entry.period.length, missed: entry.missed },
     time_limit: entry.time_limit.length,
     deletes: entry.deletes,
     command: entry.command,
+    after,
   }
 }

@@ -42,3 +42,43 @@ test "an unknown field is refused, and its place is given" {
   expect problem_with(prune.replace(`"deletes"`, `"user": "root", "deletes"`))
     == `"jobs[0]": line 1: the name at column 104 isn't allowed here`
 }
+
+// Each pair is a job's name and what's inside its `after`.
+fn waiting(entries: [(Str, Str)]) -> Text {
+  entries
+    .map(((name, after)) => { prune.replace(`"prune"`, "\"{name}\", \"after\": [{after}]") })
+    .join(",")
+}
+
+test "a job waits for others wherever they're listed, and a repeated name counts once" {
+  entries = waiting([("a", ""), ("b", `"prune", "a", "prune"`)])
+  parsed = parse(listing("{entries}, {prune.replace("T06", "T09")}"))
+  expect parsed.jobs[0].after.is_empty()
+  expect parsed.jobs[1].after == [
+    Prerequisite { name: "prune", from: Moment.epoch() + 4h },
+    Prerequisite { name: "a", from: Moment.epoch() + 1h },
+  ]
+}
+
+test "an unknown name in `after` is given" {
+  name = each("sumary", "A", "../a", "")
+  expect problem_with(waiting([("a", ""), ("b", "\"a\", \"{name}\"")]))
+    == "b waits for \"{name}\", but no job has that name"
+}
+
+test "a cycle is refused, and only its jobs are named" {
+  cycle = "these jobs wait for themselves, in a cycle:"
+  expect problem_with(waiting([("a", `"a"`)])) == "{cycle} a"
+  expect problem_with(waiting([
+    ("a", `"b"`),
+    ("b", `"e", "c"`),
+    ("c", `"d"`),
+    ("d", `"b"`),
+    ("e", ""),
+  ])) == "{cycle} b, c, d"
+}
+
+test "two ways to the same job aren't a cycle" {
+  expect problem_with(waiting([("a", `"b", "c"`), ("b", `"d"`), ("c", `"d"`), ("d", "")]))
+    == "accepted"
+}

@@ -9,7 +9,17 @@ pub type Name = Text
   where 1 <= it.size <= 255 and it.bytes.all(c => name_characters.has(c)),
     "must be 1 to 255 letters, digits, dashes or underscores"
 
-pub data Job { name: Name, schedule: Schedule, time_limit: Duration, deletes: Bool, command: Text }
+pub data Job {
+  name: Name,
+  schedule: Schedule,
+  time_limit: Duration,
+  deletes: Bool,
+  command: Text,
+  after: List<Prerequisite> = [],
+}
+
+// A job that another waits for, and the start of its first period.
+pub data Prerequisite { name: Name, from: Moment }
 
 fn Job.is_held(self, finding: Finding) -> Bool {
   @is_sensitive() and (finding.is_disputed or finding.judgment?.verdict == :ahead)

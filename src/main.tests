@@ -1,6 +1,6 @@
 // What callers and the technician see of each command.
 import server/scenarios { CommandResult, read_file, run_command, wait, write_file }
-import ./station { Observer, Work, hourly, on_new_station, on_station }
+import ./station { Observer, Work, hourly, on_new_station, on_station, waiting }
 
 const anchor_file = "/var/lib/chores/clock/anchor.json"
 
@@ -44,5 +44,17 @@ test "a mistake in the jobs or the options exits with 2" {
     expect run_command("run --for=-5m").exit_code == 2
     expect run_command("--jobs none.json run --for 5m")
       == CommandResult { exit_code: 2, stderr: "chores: none.json: no such file or folder\n" }
+  })
+}
+
+test "an unknown name or a cycle in `after` exits with 2, and starts nothing" {
+  (name, problem) = each(
+    ("sumary", `prune waits for "sumary", but no job has that name`),
+    ("prune", "these jobs wait for themselves, in a cycle: prune"),
+  )
+  on_station([hourly("log", "catch_up"), waiting(hourly("prune", "run_once"), [name])], () => {
+    expect run_command(each("run --for 5m", "report"))
+      == CommandResult { exit_code: 2, stderr: "chores: /etc/chores.json: {problem}\n" }
+    expect Work.runs.is_empty()
   })
 }

@@ -108,6 +108,12 @@ pub fn hourly(name: Str, missed: Str, deletes: Bool = false, time_limit: Str = "
     .finish()
 }
 
+// The same job, waiting for the ones that are named.
+pub fn waiting(job: Str, after: [Str]) -> Text {
+  names = after.map(name => "\"{name}\"").join(", ")
+  job.trim_suffix("}") + `, "after": [` + names + "]}"
+}
+
 pub fn jobs_file(jobs: [Text], longest_shutdown: Str = "3d") -> Text {
   `{"longest_shutdown": "` + longest_shutdown + `", "jobs": [` + jobs.join(",") + "]}"
 }
