@@ -1,4 +1,5 @@
-// A job, and how far it may rely on a clock that's in doubt.
+// A job, and how far the clock and the jobs that it waits for let it run.
+import ./progress { Progress }
 import ./schedule { Period, Schedule }
 import ./trust { Finding, Judgment }
 
@@ -20,6 +21,15 @@ pub data Job {
 
 // A job that another waits for, and the start of its first period.
 pub data Prerequisite { name: Name, from: Moment }
+
+// Saved progress, by the job's name. A job is left out if its progress can't be used.
+pub type Records = Map<Text, Progress>
+
+// Returns how far the job has got, or none if it has reached nothing.
+fn Prerequisite.reached(self, records: Records) -> Moment? {
+  record = try records.get(@name)
+  max(record.done_until else @from, @from)
+}
 
 fn Job.is_held(self, finding: Finding) -> Bool {
   @is_sensitive() and (finding.is_disputed or finding.judgment?.verdict == :ahead)
@@ -63,4 +73,12 @@ pub fn Job.next_period(self, done_until: Moment?, finding: Finding) -> Period? {
 
   if @is_held(finding) { return none }
   @schedule.next_owed(done_until, @now(try finding.judgment))
+}
+
+// Returns as much of `next_period` as the jobs that it waits for have all reached.
+pub fn Job.next_run(self, done_until: Moment?, finding: Finding, records: Records) -> Period? {
+  owed = try @next_period(done_until, finding)
+  var limit = owed.end
+  for other in @after { limit = min(limit, try other.reached(records)) }
+  if limit == owed.end { owed } else { @schedule.next_owed(done_until, limit) }
 }

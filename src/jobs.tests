@@ -30,3 +30,34 @@ test "a clock that's behind allows catch-up and deletion only as far as it goes"
 test "any other job goes by uptime while the clock is behind" {
   expect next_end(:run_once, false, :behind, 1) == at(13)
 }
+
+// A 12-hourly job that's done until hour 0 waits for one that has reached this moment. It's
+// hour 61.
+fn end_after(missed: Missed, reached: Moment) -> Moment? {
+  job = Job {
+    name: "prune",
+    schedule: Schedule { from: at(0), length: 12h, missed },
+    time_limit: 1m,
+    deletes: true,
+    command: "true",
+    after: [Prerequisite { name: "summary", from: at(-24) }],
+  }
+
+  var record = Progress.new()
+  record.complete(Period { start: at(-24), end: reached })
+  judgment = Judgment { verdict: :trusted, clock: at(61), counted: at(61) }
+  finding = Finding { judgment, is_disputed: false }
+  job.next_run(at(0), finding, Map.of_pairs([("summary", record)]))?.end
+}
+
+test "reaching the very end of a period is enough, and nothing less is" {
+  missed = each(Missed.all)
+  expect end_after(missed, at(12) - 1us) is none
+  expect end_after(missed, at(12)) == at(12)
+}
+
+test "a job that waits keeps to its own periods, and to the clock" {
+  expect end_after(:catch_up, at(48)) == at(12)
+  expect end_after(:run_once, at(each(48, 59))) == at(48)
+  expect end_after(:run_once, at(9000)) == at(60)
+}

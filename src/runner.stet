@@ -5,7 +5,7 @@ import io
 import tasks
 import ./budget { Budget }
 import ./config { Config }
-import ./jobs { Job }
+import ./jobs { Job, Records }
 import ./progress { Progress }
 import ./schedule { Period }
 import ./shell { Ending }
@@ -37,7 +37,8 @@ spec fn has_time_for(job: Job, budget: Budget) -> Bool {
       or (is_first and now - budget.began <= 1s and job.time_limit <= budget.offer))
 }
 
-// Works in rounds, in which each overdue job gets one period, until nothing more can be started.
+// Works in rounds, in which each job that may start gets one period, until nothing more can be
+// started.
 pub fn run(state: Store, setup: Config, offer: Duration, began: MonotonicTime) -> Summary {
   claim before shell.run(job, _, _) { has_time_for(job, Budget { offer, began }) }
 
@@ -72,7 +73,7 @@ fn Shift.work_round(edit self, finding: Finding) -> Bool {
   claim before shell.run(job, _, _) { has_time_for(job, old @budget) }
 
   var has_worked = false
-  for job in @list_overdue(finding) {
+  for job in @list_startable(finding) {
     invariant @budget.is_first_turn == (old @budget.is_first_turn and shell.run never called)
 
     if tasks.is_canceled() { break }
@@ -85,23 +86,37 @@ fn Shift.work_round(edit self, finding: Finding) -> Bool {
 
 // The job that has waited longest comes first, so neither a backlog nor a job that keeps failing
 // can take every offer. This takes no locks, so `attempt` has to look again.
-fn Shift.list_overdue(edit self, finding: Finding) -> List<Job> {
-  var overdue = List<(Size, Job)>()
-  for job in copy @setup.jobs {
+fn Shift.list_startable(edit self, finding: Finding) -> List<Job> {
+  records = @read_records()
+  var startable = List<(Size, Job)>()
+  for job in @setup.jobs {
     if @failed.has(job.name) { continue }
+    record = records.get(job.name) else continue
+    if job.next_run(record.done_until, finding, records) is not none {
+      startable.push((record.turn, job))
+    }
+  }
+
+  startable.sorted_by(entry => entry.0).map(entry => entry.1)
+}
+
+// This includes the jobs that have failed, since others may follow them as far as they got.
+fn Shift.read_records(edit self) -> Records {
+  var records = Records()
+  for job in copy @setup.jobs {
     record = @state.progress_of(job.name) catch e {
-      @give_up_on(job, "{e}")
+      if not @failed.has(job.name) { @give_up_on(job, "{e}") }
       continue
     }
 
     @latest_turn = max(@latest_turn, record.turn)
-    if job.next_period(record.done_until, finding) is not none { overdue.push((record.turn, job)) }
+    records[job.name] = record
   }
 
-  overdue.sorted_by(entry => entry.0).map(entry => entry.1)
+  records
 }
 
-// Returns false if the job turned out to be taken, done or held, or no longer fits.
+// Returns false if the job turned out to be taken, done, held or waiting, or no longer fits.
 fn Shift.give_turn(edit self, job: Job) -> Bool {
   @latest_turn = progress.next_count(@latest_turn)
   tried = attempt(@state, job, @setup.longest_shutdown, edit @budget, @latest_turn) catch e {
@@ -132,7 +147,7 @@ fn attempt(
   turn: Size,
 ) -> (Period, Ending)? {
   // The progress is read, and the clock judged, only once the job is locked.
-  claim before Store.progress_of(_, name) { Store.try_claim(_, name) returned some(_) }
+  claim before Store.progress_of(_, _) { Store.try_claim(_, job.name) returned some(_) }
   claim before Store.check_clock(_, _) { Store.try_claim returned some(_) }
 
   // It runs this job's command, at most once, and only after saving that it has started.
@@ -188,11 +203,12 @@ fn attempt(
   claim after shell.run(_, _, _) returned _ { Claim.cut_log called }
 
   held = try state.try_claim(job.name)
+  others = state.readable_progress(job.after.map(other => copy other.name))
   found = state.progress_of(job.name)
 
   // The clock may have jumped, or been disputed, during the previous command.
   finding = state.check_clock(longest_shutdown)
-  period = try job.next_period(found.done_until, finding)
+  period = try job.next_run(found.done_until, finding, others)
 
   // If the disk can't be written, it's better to find out before the work than after it.
   var record = copy found

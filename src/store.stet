@@ -10,6 +10,7 @@
 // its holder ends, so none is ever stale, and none depends on the date.
 import io
 import json { Json }
+import ./jobs { Name, Records }
 import ./machine
 import ./progress { Progress }
 import ./trust { Allowance, Anchor, Finding }
@@ -119,6 +120,18 @@ pub fn Store.progress_of(self, job: Str) -> Progress {
   }
 
   load<Progress>("{@job_folder(job)}/progress.json") else Progress.new()
+}
+
+// Leaves out a job whose progress is damaged or can't be read. That's its own failure, and not one
+// of the jobs that wait for it.
+pub fn Store.readable_progress(self, names: [Name]) -> Records {
+  var records = Records()
+  for name in names {
+    record = @progress_of(name) catch _ { continue }
+    records[name] = record
+  }
+
+  records
 }
 
 // The sole right to work on a job, until it's dropped.
