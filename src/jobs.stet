@@ -75,10 +75,14 @@ pub fn Job.next_period(self, done_until: Moment?, finding: Finding) -> Period? {
   @schedule.next_owed(done_until, @now(try finding.judgment))
 }
 
+// A run is partial if it leaves periods owed that only the wait for other jobs keeps back.
+pub data Run { period: Period, is_partial: Bool }
+
 // Returns as much of `next_period` as the jobs that it waits for have all reached.
-pub fn Job.next_run(self, done_until: Moment?, finding: Finding, records: Records) -> Period? {
+pub fn Job.next_run(self, done_until: Moment?, finding: Finding, records: Records) -> Run? {
   owed = try @next_period(done_until, finding)
   var limit = owed.end
   for other in @after { limit = min(limit, try other.reached(records)) }
-  if limit == owed.end { owed } else { @schedule.next_owed(done_until, limit) }
+  if limit == owed.end { return Run { period: owed, is_partial: false } }
+  Run { period: try @schedule.next_owed(done_until, limit), is_partial: true }
 }

@@ -47,7 +47,7 @@ fn end_after(missed: Missed, reached: Moment) -> Moment? {
   record.complete(Period { start: at(-24), end: reached })
   judgment = Judgment { verdict: :trusted, clock: at(61), counted: at(61) }
   finding = Finding { judgment, is_disputed: false }
-  job.next_run(at(0), finding, Map.of_pairs([("summary", record)]))?.end
+  job.next_run(at(0), finding, Map.of_pairs([("summary", record)]))?.period.end
 }
 
 test "reaching the very end of a period is enough, and nothing less is" {

@@ -5,7 +5,7 @@ import io
 import tasks
 import ./budget { Budget }
 import ./config { Config }
-import ./jobs { Job, Records }
+import ./jobs { Job, Records, Run }
 import ./progress { Progress }
 import ./schedule { Period }
 import ./shell { Ending }
@@ -27,6 +27,9 @@ type Shift {
   // These wait for the next caller.
   failed: Set<Text> = Set(),
 }
+
+// A job that could start when the round began.
+data Candidate { job: Job, is_partial: Bool, turn: Size }
 
 // The job's limit fits in what the clock has just shown to be left of the offer. The first command
 // may have the whole offer, if it starts within a second.
@@ -73,31 +76,34 @@ fn Shift.work_round(edit self, finding: Finding) -> Bool {
   claim before shell.run(job, _, _) { has_time_for(job, old @budget) }
 
   var has_worked = false
-  for job in @list_startable(finding) {
+  for next in @list_startable(finding) {
     invariant @budget.is_first_turn == (old @budget.is_first_turn and shell.run never called)
 
     if tasks.is_canceled() { break }
-    if not @budget.fits(job.time_limit, Clock.monotonic()) { continue }
-    if @give_turn(job) { has_worked = true }
+
+    // Any run may have left or released other work, which goes before a partial run.
+    if next.is_partial and has_worked { break }
+    if not @budget.fits(next.job.time_limit, Clock.monotonic()) { continue }
+    if @give_turn(next.job, next.is_partial) { has_worked = true }
   }
 
   has_worked
 }
 
-// The job that has waited longest comes first, so neither a backlog nor a job that keeps failing
-// can take every offer. This takes no locks, so `attempt` has to look again.
-fn Shift.list_startable(edit self, finding: Finding) -> List<Job> {
+// Partial runs come last. Otherwise the job that has waited longest comes first, so neither a
+// backlog nor a job that keeps failing can take every offer. This takes no locks, so `attempt` has
+// to look again.
+fn Shift.list_startable(edit self, finding: Finding) -> List<Candidate> {
   records = @read_records()
-  var startable = List<(Size, Job)>()
+  var startable = List<Candidate>()
   for job in @setup.jobs {
     if @failed.has(job.name) { continue }
     record = records.get(job.name) else continue
-    if job.next_run(record.done_until, finding, records) is not none {
-      startable.push((record.turn, job))
-    }
+    next = job.next_run(record.done_until, finding, records) else continue
+    startable.push(Candidate { job, is_partial: next.is_partial, turn: record.turn })
   }
 
-  startable.sorted_by(entry => entry.0).map(entry => entry.1)
+  startable.sorted_by(next => (next.is_partial, next.turn))
 }
 
 // This includes the jobs that have failed, since others may follow them as far as they got.
@@ -117,9 +123,16 @@ fn Shift.read_records(edit self) -> Records {
 }
 
 // Returns false if the job turned out to be taken, done, held or waiting, or no longer fits.
-fn Shift.give_turn(edit self, job: Job) -> Bool {
+fn Shift.give_turn(edit self, job: Job, may_be_partial: Bool) -> Bool {
   @latest_turn = progress.next_count(@latest_turn)
-  tried = attempt(@state, job, @setup.longest_shutdown, edit @budget, @latest_turn) catch e {
+  tried = attempt(
+    @state,
+    job,
+    may_be_partial,
+    @setup.longest_shutdown,
+    edit @budget,
+    @latest_turn,
+  ) catch e {
     @give_up_on(job, "{e}")
     return true
   }
@@ -142,6 +155,7 @@ fn Shift.give_up_on(edit self, job: Job, reason: Str) {
 fn attempt(
   state: Store,
   job: Job,
+  may_be_partial: Bool,
   longest_shutdown: Allowance,
   edit budget: Budget,
   turn: Size,
@@ -208,7 +222,8 @@ fn attempt(
 
   // The clock may have jumped, or been disputed, during the previous command.
   finding = state.check_clock(longest_shutdown)
-  period = try job.next_run(found.done_until, finding, others)
+  Run { period, is_partial } = try job.next_run(found.done_until, finding, others)
+  if is_partial and not may_be_partial { return none }
 
   // If the disk can't be written, it's better to find out before the work than after it.
   var record = copy found

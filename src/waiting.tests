@@ -35,7 +35,7 @@ test "a run-once job goes as far as the others have all reached, and the rest st
 
     Work.broken = Set()
     expect run_command("run --for 5m").exit_code == 0
-    expect runs().last() is some(last) and last.starts_with("prune") and last.ends_with("09")
+    expect runs().filter(line => line.starts_with("prune")) == ["prune 06 07", "prune 07 09"]
   })
 }
 
@@ -99,4 +99,64 @@ test "a job that's held keeps back those that wait for it, beyond what it has re
     expect run_command("run --for 5m").exit_code == 3
     expect runs() == ["summary 06 07", "mail 06 07"]
   })
+}
+
+test "a caller that clears a backlog runs a run-once job just once" {
+  on_station([prune(["summary"]), summary()], () => {
+    expect run_command("run --for 5m").exit_code == 0
+    expect runs() == ["summary 06 07", "summary 07 08", "summary 08 09", "prune 06 09"]
+  })
+}
+
+test "a partial run follows a failure, and all other work" {
+  on_station([prune(["summary"]), summary(), hourly("log", "catch_up")], () => {
+    expect run_command("run --for 40s").exit_code == 0
+    Work.runs = []
+    Work.broken = Set.of(["summary"])
+    expect run_command("run --for 5m").exit_code == 1
+    expect runs() == ["log 07 08", "summary 08 09", "log 08 09", "prune 06 08"]
+  })
+}
+
+test "a partial run doesn't wait for a job that doesn't fit" {
+  on_station([prune(["summary"]), hourly("summary", "catch_up", time_limit: "1m")], () => {
+    expect run_command("run --for 75s") == CommandResult {
+      stdout: """
+        summary: done 2027-03-01T06:00:00Z to 2027-03-01T07:00:00Z
+        summary: done 2027-03-01T07:00:00Z to 2027-03-01T08:00:00Z
+        prune: done 2027-03-01T06:00:00Z to 2027-03-01T08:00:00Z
+
+        """,
+    }
+  })
+}
+
+test "a partial run doesn't wait for a job that another caller has" {
+  on_station([prune(["summary"]), summary()], () => {
+    _ = start_command("run --for 5m")
+    wait(15s)
+    expect run_command("run --for 15s").exit_code == 0
+    expect runs()[..3] == ["summary 06 07", "summary 07 08", "prune 06 07"]
+  })
+}
+
+test "work that a partial run releases goes before the next partial run" {
+  mail = waiting(hourly("mail", "run_once"), ["summary"])
+  check = waiting(hourly("check", "catch_up"), ["prune"])
+  too_long = hourly("summary", "catch_up", time_limit: "1h").replace("T06", "T08")
+  on_station([prune(["summary"]), mail, check, too_long], () => {
+    expect run_command("run --for 5m").exit_code == 0
+    expect runs() == ["prune 06 08", "check 06 07", "check 07 08", "mail 06 08"]
+  })
+}
+
+test "a run that only the clock cuts short isn't partial" {
+  on_station(
+    [prune(["summary"]), hourly("log", "catch_up"), summary().replace("T06", "T08")],
+    () => {
+      move_clock(-1h)
+      expect run_command("run --for 5m").exit_code == 3
+      expect runs() == ["prune 06 08", "log 06 07", "log 07 08"]
+    },
+  )
 }
