@@ -31,6 +31,11 @@ type Shift {
 // A job that could start when the round began.
 data Candidate { job: Job, is_partial: Bool, turn: Size }
 
+type Attempt =
+  | ran(Period, Ending)
+  | passed_over  // Another caller has the job, or it no longer fits.
+  | outdated     // Progress or the clock has changed since the round began.
+
 // The job's limit fits in what the clock has just shown to be left of the offer. The first command
 // may have the whole offer, if it starts within a second.
 spec fn has_time_for(job: Job, budget: Budget) -> Bool {
@@ -60,34 +65,33 @@ pub fn run(state: Store, setup: Config, offer: Duration, began: MonotonicTime) -
       as_cleanup(() => state.check_clock(setup.longest_shutdown))
     }
 
-    has_worked =
-      not tasks.is_canceled() and finding.judgment is not none and shift.work_round(finding)
-    if not has_worked {
+    goes_on = not tasks.is_canceled() and finding.judgment is not none and shift.work_round(finding)
+    if not goes_on {
       return Summary { finding, has_failures: not shift.failed.is_empty() }
     }
   }
 }
 
-// Returns whether it started anything.
+// Returns whether another round is needed, because something ran or changed.
 fn Shift.work_round(edit self, finding: Finding) -> Bool {
   claim result or shell.run never called
   claim @budget.offer == old @budget.offer and @budget.began == old @budget.began
   claim @budget.is_first_turn == (old @budget.is_first_turn and shell.run never called)
   claim before shell.run(job, _, _) { has_time_for(job, old @budget) }
 
-  var has_worked = false
+  var has_changed = false
   for next in @list_startable(finding) {
     invariant @budget.is_first_turn == (old @budget.is_first_turn and shell.run never called)
 
     if tasks.is_canceled() { break }
 
-    // Any run may have left or released other work, which goes before a partial run.
-    if next.is_partial and has_worked { break }
+    // Any change may have left or released other work, which goes before a partial run.
+    if next.is_partial and has_changed { break }
     if not @budget.fits(next.job.time_limit, Clock.monotonic()) { continue }
-    if @give_turn(next.job, next.is_partial) { has_worked = true }
+    if @give_turn(next.job, next.is_partial) { has_changed = true }
   }
 
-  has_worked
+  has_changed
 }
 
 // Partial runs come last. Otherwise the job that has waited longest comes first, so neither a
@@ -122,7 +126,7 @@ fn Shift.read_records(edit self) -> Records {
   records
 }
 
-// Returns false if the job turned out to be taken, done, held or waiting, or no longer fits.
+// Returns false if the job was passed over. Any other outcome may have released another job.
 fn Shift.give_turn(edit self, job: Job, may_be_partial: Bool) -> Bool {
   @latest_turn = progress.next_count(@latest_turn)
   tried = attempt(
@@ -137,7 +141,7 @@ fn Shift.give_turn(edit self, job: Job, may_be_partial: Bool) -> Bool {
     return true
   }
 
-  (period, ending) = tried else return false
+  :ran(period, ending) = tried else return tried is :outdated
   match ending {
     :succeeded => Console.print("{job.name}: done {wording.period(period)}")
     :failed(reason) => @give_up_on(job, "the run for {wording.period(period)} {reason}")
@@ -159,7 +163,7 @@ fn attempt(
   longest_shutdown: Allowance,
   edit budget: Budget,
   turn: Size,
-) -> (Period, Ending)? {
+) -> Attempt {
   // The progress is read, and the clock judged, only once the job is locked.
   claim before Store.progress_of(_, _) { Store.try_claim(_, job.name) returned some(_) }
   claim before Store.check_clock(_, _) { Store.try_claim returned some(_) }
@@ -209,21 +213,21 @@ fn attempt(
     }
   }
 
-  claim if succeeds and result is some((covered, :succeeded)) {
+  claim if succeeds and result is :ran(covered, :succeeded) {
     last Claim.save(_, saving) returned _ and saving.done_until == covered.end
   }
 
   // However a command ends, and even if that can't be saved, it tries to cut the log.
   claim after shell.run(_, _, _) returned _ { Claim.cut_log called }
 
-  held = try state.try_claim(job.name)
+  held = state.try_claim(job.name) else return :passed_over
   others = state.readable_progress(job.after.map(other => copy other.name))
   found = state.progress_of(job.name)
 
   // The clock may have jumped, or been disputed, during the previous command.
   finding = state.check_clock(longest_shutdown)
-  Run { period, is_partial } = try job.next_run(found.done_until, finding, others)
-  if is_partial and not may_be_partial { return none }
+  Run { period, is_partial } = job.next_run(found.done_until, finding, others) else return :outdated
+  if is_partial and not may_be_partial { return :outdated }
 
   // If the disk can't be written, it's better to find out before the work than after it.
   var record = copy found
@@ -233,7 +237,7 @@ fn attempt(
   // The clock's lock or a slow disk may have used up the offer, so this comes after every wait.
   if not budget.fits(job.time_limit, Clock.monotonic()) {
     as_cleanup(() => held.save(found))
-    return none
+    return :passed_over
   }
 
   budget.is_first_turn = false
@@ -245,7 +249,7 @@ fn attempt(
 
   // A signal mustn't stop this, or a completed period would run again.
   tasks.uncanceled(forever, () => wrap_up(job, held, record))
-  (period, ending)
+  :ran(period, ending)
 }
 
 // The result is saved first, so that no trouble with the log can lose it. But if the log has filled

@@ -1,4 +1,5 @@
 // Jobs that wait for others.
+import sim
 import server/scenarios {
   CommandResult, move_clock, read_file, run_command, start_command, wait, write_file,
 }
@@ -159,4 +160,29 @@ test "a run that only the clock cuts short isn't partial" {
       expect runs() == ["prune 06 08", "log 06 07", "log 07 08"]
     },
   )
+}
+
+// Holds a caller up before each of its file operations in turn, while something else happens.
+fn run_held_up(meanwhile: concurrent fn()) {
+  operation = each(1..=300)
+  (outcome, paused) =
+    sim.pause_at_file_operation(operation, 1m, () => run_command("run --for 5m"), _ => meanwhile())
+  if operation == 300 { expect paused is none }  // So no operation was left out.
+  expect outcome.exit_code == 0
+}
+
+test "wherever a caller is overtaken, it runs the job that the other has released" {
+  on_station([hourly("summary", "run_once"), prune(["summary"])], () => {
+    run_held_up(() => { _ = run_command("run --for 15s") })
+    expect runs() == ["summary 06 09", "prune 06 09"]
+  })
+}
+
+test "a run that turns partial while its caller is held up still runs" {
+  too_long = hourly("summary", "catch_up", time_limit: "1h").replace("T06", "T09")
+  on_station([prune(["summary"]), too_long], () => {
+    wait(1h - 5s, jumps: 1)
+    run_held_up(() => wait(10s))
+    expect runs() == ["prune 06 09"]
+  })
 }
