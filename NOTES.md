@@ -40,7 +40,7 @@
 - `report` checks the clock as `run` does, and a jump that it sees is remembered. A caller that a signal stops checks it once more, and may wait up to 5 s to do so. It gives up 10 s after the signal, even if cutting a huge log has left no time for that.
 - A refused `confirm` checks the clock too, with no allowance for a shutdown. So if it's a boot's first call, the time switched off counts as a jump, and other jobs go by the counted time.
 - A refusal is saved even on a full disk, so long as an empty file can be made. If it can't be, `confirm` says that it may hold no jobs.
-- No command starts unless its start can be saved, so a full state disk stops even the jobs that would free it.
+- No command starts unless its start can be saved, so a full state disk stops even the jobs that would free it. Nor does it start, and its job fails, if the progress of a job that it waits for can't be synced to the disk.
 - A log is never cut below 1,048,576 bytes, even if the disk is still full. Jobs then stop until someone makes room.
 - `run` mentions a log that can't be cut, but that doesn't change its exit code.
 - A job whose progress is damaged doesn't run until the file is mended or removed. A damaged record of the time stops every job until the next confirmation.

@@ -229,6 +229,9 @@ fn attempt(
   Run { period, is_partial } = job.next_run(found.done_until, finding, others) else return :outdated
   if is_partial and not may_be_partial { return :outdated }
 
+  // Otherwise a power cut could have a summary run again, after its readings have been deleted.
+  for other in job.after { state.sync_progress(other.name) }
+
   // If the disk can't be written, it's better to find out before the work than after it.
   var record = copy found
   record.start(turn)

@@ -134,6 +134,10 @@ pub fn Store.readable_progress(self, names: [Name]) -> Records {
   records
 }
 
+// Another caller's save can be read a moment before it's safe from a power cut. This makes safe
+// whatever has been read so far.
+pub fn Store.sync_progress(self, job: Str) { io.sync(@job_folder(job)) }
+
 // The sole right to work on a job, until it's dropped.
 pub type Claim { folder: Path, pub readonly lock: io.Lock }
 

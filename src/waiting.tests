@@ -186,3 +186,26 @@ test "a run that turns partial while its caller is held up still runs" {
     expect runs() == ["prune 06 09"]
   })
 }
+
+test "no power cut can undo a completion that has released another job" {
+  on_station([hourly("summary", "run_once")], () => {
+    operation = each(1..=150)
+    (_, was_released) = sim.pause_at_file_operation(
+      operation,
+      1m,
+      () => run_command("run --for 15s"),
+      _ => {
+        // This caller has time for nothing but `prune`.
+        both = [hourly("summary", "run_once", time_limit: "1h"), prune(["summary"])]
+        write_file("/etc/both.json", jobs_file(both))
+        _ = start_command("--jobs /etc/both.json run --for 15s")
+        wait(1s)
+        reboot(1m)
+        runs().has("prune 06 09")
+      },
+    )
+
+    if operation == 150 { expect was_released is none }  // So no operation was left out.
+    if was_released == true { expect run_command("run --for 5m") == CommandResult {} }
+  })
+}
