@@ -86,3 +86,11 @@ pub fn Job.next_run(self, done_until: Moment?, finding: Finding, records: Record
   if limit == owed.end { return Run { period: owed, is_partial: false } }
   Run { period: try @schedule.next_owed(done_until, limit), is_partial: true }
 }
+
+// Returns the jobs that it waits for which haven't reached the end of its oldest period.
+pub fn Job.waits_for(self, done_until: Moment?, records: Records) -> List<Name> {
+  due = @schedule.next_due(done_until)
+  @after
+    .filter(other => not (other.reached(records) is some(reached) and reached >= due))
+    .map(other => copy other.name)
+}

@@ -3,7 +3,7 @@ must not panic
 
 import unicode
 import ./config { Config }
-import ./jobs { Job }
+import ./jobs { Job, Records }
 import ./progress { Progress }
 import ./store { Store }
 import ./trust { Finding }
@@ -23,9 +23,12 @@ pub fn prepare(state: Store, setup: Config) -> Report {
     "The clock can't be checked, so no job runs: {e}"
   }
 
+  awaited = Set.of(setup.jobs.flat_map(job => job.after.map(other => copy other.name)))
+  records = state.readable_progress(awaited.keys())
+
   var rows: List<List<Text>> = [["JOB", "OWED", "SINCE", "NEEDS", "STATUS"]]
   for job in setup.jobs {
-    rows.push(row(state, job, finding) catch e {
+    rows.push(row(state, job, finding, records) catch e {
       has_failures = true
       [job.name, "?", "?", "?", "{e}"]
     })
@@ -35,7 +38,7 @@ pub fn prepare(state: Store, setup: Config) -> Report {
   Report { text: "{heading}\n\n{listing.trim_end()}", finding, has_failures }
 }
 
-fn row(state: Store, job: Job, finding: Finding?) -> List<Text> {
+fn row(state: Store, job: Job, finding: Finding?, records: Records) -> List<Text> {
   (record, is_running) = look_at(state, job)
   now = match finding?.judgment {
     // A clock that's behind may hold a job up, but doesn't lessen what it owes.
@@ -56,7 +59,15 @@ fn row(state: Store, job: Job, finding: Finding?) -> List<Text> {
   }
 
   may_run = finding is some(seen) and job.next_period(record.done_until, seen) is not none
-  readiness = if may_run { "ready" } else { "held" }
+  others = job.waits_for(record.done_until, records)
+  readiness = if not may_run {
+    "held"
+  } else if others.is_empty() {
+    "ready"
+  } else {
+    "waiting for {others.join(", ")}"
+  }
+
   status = if is_running { "running" } else { readiness + last_attempt(record) }
   [job.name, "{owed}", wording.moment(oldest.start), wording.duration(needs), status]
 }

@@ -2,7 +2,7 @@ import sim
 import server/scenarios {
   CommandResult, run_command, set_disk_fault, start_command, wait, write_file,
 }
-import ./station { Observer, Work, hourly, on_new_station, on_station, reboot }
+import ./station { Observer, Work, hourly, jobs_file, on_new_station, on_station, reboot, waiting }
 
 with scenarios, Work = Observer {}
 
@@ -106,5 +106,67 @@ test "goes on past a full disk and a damaged file" {
     rows = last_rows(1)
     expect rows[0].starts_with("log ? ? ?") and rows[0].contains("is damaged")
     expect rows[1] == "sync 3 2027-03-01T06:00:00Z 15s held"
+  })
+}
+
+// `upload` waits for `summary`, and `prune` for both.
+fn chain() -> List<Text> {
+  [
+    hourly("summary", "catch_up"),
+    waiting(hourly("upload", "catch_up"), ["summary"]),
+    waiting(hourly("prune", "run_once", deletes: true), ["upload", "summary", "upload"]),
+  ]
+}
+
+test "names just the jobs that keep back the oldest period, in the order of `after`" {
+  on_station(chain(), () => {
+    expect last_rows(0) == [
+      "upload 3 2027-03-01T06:00:00Z 45s waiting for summary",
+      "prune 3 2027-03-01T06:00:00Z 15s waiting for upload, summary",
+    ]
+
+    expect run_command("run --for 15s").exit_code == 0
+    expect last_rows(0) == [
+      "upload 3 2027-03-01T06:00:00Z 45s ready",
+      "prune 3 2027-03-01T06:00:00Z 15s waiting for upload",
+    ]
+
+    // A job that can run in part is ready.
+    expect run_command("run --for 15s").exit_code == 0
+    expect last_rows(0) == [
+      "upload 2 2027-03-01T07:00:00Z 30s waiting for summary",
+      "prune 3 2027-03-01T06:00:00Z 15s ready",
+    ]
+
+    // And one that owes nothing isn't waiting.
+    expect run_command("run --for 5m").exit_code == 0
+    expect last_rows(0)[1] == "prune 0 - - next due 2027-03-01T10:00:00Z"
+  })
+}
+
+test "a job that's held isn't called waiting" {
+  on_new_station(chain(), () => {
+    expect last_rows(3)
+      == ["upload 3 2027-03-01T06:00:00Z 45s held", "prune 3 2027-03-01T06:00:00Z 15s held"]
+  })
+}
+
+test "a job that's running isn't called waiting, and one that waits shows its last attempt" {
+  on_station([hourly("upload", "catch_up")], () => {
+    _ = start_command("run --for 5m")
+    wait(5s)
+    write_file("/etc/chores.json", jobs_file(chain()))
+    expect last_rows(0)[0] == "upload 3 2027-03-01T06:00:00Z 45s running"
+    reboot(1m)
+    expect last_rows(0)[0]
+      == "upload 3 2027-03-01T06:00:00Z 45s waiting for summary; attempt 1 was interrupted"
+  })
+}
+
+test "a job waits for one whose progress is damaged" {
+  on_station(chain(), () => {
+    expect run_command("run --for 30s").exit_code == 0
+    write_file("/var/lib/chores/jobs/summary/progress.json", "")
+    expect last_rows(1)[1] == "prune 3 2027-03-01T06:00:00Z 15s waiting for summary"
   })
 }
