@@ -9,6 +9,16 @@ import ./trust { Allowance }
 
 pub data Config { longest_shutdown: Allowance, jobs: List<Job> }
 
+// Returns the goal and the jobs that it waits for, directly or through others, or none if no job
+// has that name.
+pub fn Config.needed_for(self, goal: Str) -> Set<Name>? {
+  found = try @jobs.first_where(job => job.name == goal)
+  waits = Map.of(@jobs, job => (copy job.name, job.awaited()))
+  graph.reachable([copy found.name], name => copy waits[name])
+}
+
+pub fn Config.names(self) -> Set<Name> { Set.of(@jobs.map(job => copy job.name)) }
+
 // A length of time as a person writes it, such as "90s" or "7d".
 data Span { length: Length }
 

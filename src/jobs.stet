@@ -31,6 +31,8 @@ fn Prerequisite.reached(self, records: Records) -> Moment? {
   max(record.done_until else @from, @from)
 }
 
+pub fn Job.awaited(self) -> List<Name> { @after.map(other => copy other.name) }
+
 fn Job.is_held(self, finding: Finding) -> Bool {
   @is_sensitive() and (finding.is_disputed or finding.judgment?.verdict == :ahead)
 }

@@ -50,11 +50,12 @@ type Action =
 
 data Run {
   offer: Offer,  // how long you can spare, like 90s or 5m
+  only: Text?,   // work on just this job, and the jobs that it waits for
 }
 
 type Offer = Duration where it >= 0s, "can't be negative"
 
-Run is cli.Cli { offer as "--for DURATION" }
+Run is cli.Cli { offer as "--for DURATION", only as "--only JOB" }
 
 Options is cli.Cli {
   jobs as "--jobs FILE", state as "--state FOLDER", action as "COMMAND"
@@ -89,11 +90,17 @@ fn load_config(file: Path) -> Config {
   config.parse(contents) catch e { fail BadJobs { message: "{file.display()}: {e}" } }
 }
 
-fn run_jobs(state: Store, jobs_file: Path, offer: Offer) -> Outcome {
+fn run_jobs(state: Store, jobs_file: Path, run: Run) -> Outcome {
   began = Clock.monotonic()
   setup = load_config(jobs_file)
+  wanted = match run.only {
+    none => setup.names()
+    some(goal) => setup.needed_for(goal)
+      else fail BadJobs { message: "{jobs_file.display()} has no job named \"{goal}\"" }
+  }
+
   (summary, received) = sockets.until_signal([:int, :term, :hup], stop_wait, () => {
-    runner.run(state, setup, offer, began)
+    runner.run(state, setup, wanted, run.offer, began)
   })
 
   if received is some(signal) { Signals.exit_with_signal(signal) }
@@ -134,7 +141,7 @@ fn perform(options: Options) -> Outcome {
   state = Store { folder: options.state?.path() else "/var/lib/chores" }
   jobs_file: Path = options.jobs?.path() else "/etc/chores.json"
   match options.action {
-    :run(run) => run_jobs(state, jobs_file, run.offer)
+    :run(run) => run_jobs(state, jobs_file, run)
     :report => print_report(state, load_config(jobs_file))
     :confirm(stated) => confirm_clock(state, stated)
   }

@@ -23,7 +23,7 @@ pub fn prepare(state: Store, setup: Config) -> Report {
     "The clock can't be checked, so no job runs: {e}"
   }
 
-  awaited = Set.of(setup.jobs.flat_map(job => job.after.map(other => copy other.name)))
+  awaited = Set.of(setup.jobs.flat_map(job => job.awaited()))
   records = state.readable_progress(awaited.keys())
 
   var rows: List<List<Text>> = [["JOB", "OWED", "SINCE", "NEEDS", "STATUS"]]

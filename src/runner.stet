@@ -5,7 +5,7 @@ import io
 import tasks
 import ./budget { Budget }
 import ./config { Config }
-import ./jobs { Job, Records, Run }
+import ./jobs { Job, Name, Records, Run }
 import ./progress { Progress }
 import ./schedule { Period }
 import ./shell { Ending }
@@ -22,6 +22,8 @@ pub data Summary { finding: Finding, has_failures: Bool }
 type Shift {
   state: Store,
   setup: Config,
+  // The jobs that this caller may start.
+  wanted: Set<Name>,
   budget: Budget,
   latest_turn: Size = 0,
   // These wait for the next caller.
@@ -47,7 +49,13 @@ spec fn has_time_for(job: Job, budget: Budget) -> Bool {
 
 // Works in rounds, in which each job that may start gets one period, until nothing more can be
 // started.
-pub fn run(state: Store, setup: Config, offer: Duration, began: MonotonicTime) -> Summary {
+pub fn run(
+  state: Store,
+  setup: Config,
+  wanted: Set<Name>,
+  offer: Duration,
+  began: MonotonicTime,
+) -> Summary {
   claim before shell.run(job, _, _) { has_time_for(job, Budget { offer, began }) }
 
   // A jump during a command doesn't go unseen, even if a signal stops the caller.
@@ -55,7 +63,7 @@ pub fn run(state: Store, setup: Config, offer: Duration, began: MonotonicTime) -
     after shell.run(_, _, _) returned _ { Store.check_clock returned _ }
   }
 
-  var shift = Shift { state, setup, budget: Budget { offer, began } }
+  var shift = Shift { state, setup, wanted, budget: Budget { offer, began } }
   loop {
     invariant not shift.budget.is_first_turn or shell.run never called
 
@@ -101,7 +109,7 @@ fn Shift.list_startable(edit self, finding: Finding) -> List<Candidate> {
   records = @read_records()
   var startable = List<Candidate>()
   for job in @setup.jobs {
-    if @failed.has(job.name) { continue }
+    if not @is_wanted(job) { continue }
     record = records.get(job.name) else continue
     next = job.next_run(record.done_until, finding, records) else continue
     startable.push(Candidate { job, is_partial: next.is_partial, turn: record.turn })
@@ -110,12 +118,15 @@ fn Shift.list_startable(edit self, finding: Finding) -> List<Candidate> {
   startable.sorted_by(next => (next.is_partial, next.turn))
 }
 
-// This includes the jobs that have failed, since others may follow them as far as they got.
+fn Shift.is_wanted(self, job: Job) -> Bool { @wanted.has(job.name) and not @failed.has(job.name) }
+
+// This reads every job's. Others may follow one that has failed, as far as it got, and a new turn
+// has to come after those of the jobs that `--only` leaves out.
 fn Shift.read_records(edit self) -> Records {
   var records = Records()
   for job in copy @setup.jobs {
     record = @state.progress_of(job.name) catch e {
-      if not @failed.has(job.name) { @give_up_on(job, "{e}") }
+      if @is_wanted(job) { @give_up_on(job, "{e}") }
       continue
     }
 
@@ -221,7 +232,7 @@ fn attempt(
   claim after shell.run(_, _, _) returned _ { Claim.cut_log called }
 
   held = state.try_claim(job.name) else return :passed_over
-  others = state.readable_progress(job.after.map(other => copy other.name))
+  others = state.readable_progress(job.awaited())
   found = state.progress_of(job.name)
 
   // The clock may have jumped, or been disputed, during the previous command.

@@ -209,3 +209,55 @@ test "no power cut can undo a completion that has released another job" {
     if was_released == true { expect run_command("run --for 5m") == CommandResult {} }
   })
 }
+
+test "--only runs a job and those that it waits for, directly or not, and no others" {
+  mail = waiting(hourly("mail", "catch_up"), ["summary"])
+  on_station([hourly("log", "catch_up"), prune(["upload"]), upload(), summary(), mail], () => {
+    if each(false, true) { write_file("/var/lib/chores/jobs/log/progress.json", "") }
+    outcome = run_command("run --for 5m --only prune")
+    expect outcome.exit_code == 0 and outcome.stderr == ""
+    expect Work.runs.map(line => copy line[..1]).join("") == "sususup"
+  })
+}
+
+test "--only gives an unknown name, and starts nothing" {
+  on_station([summary()], () => {
+    name = each("sumary", "../summary")
+    expect run_command("run --for 5m --only {name}") == CommandResult {
+      exit_code: 2,
+      stderr: "chores: /etc/chores.json has no job named \"{name}\"\n",
+    }
+
+    expect Work.runs.is_empty()
+  })
+}
+
+test "--only overrides neither the offer, the clock nor a wait" {
+  on_station([summary(), prune(["summary"])], () => {
+    expect run_command("run --for 14s --only prune") == CommandResult {}
+    move_clock(5h)
+    expect run_command("run --for 5m --only prune").exit_code == 3
+    write_file(summary_file, "")
+    move_clock(-5h)
+    expect run_command("run --for 5m --only prune").exit_code == 1
+    expect Work.runs.is_empty()
+  })
+}
+
+test "a job that --only leaves out doesn't hold up a partial run" {
+  too_long = hourly("summary", "catch_up", time_limit: "1h").replace("T06", "T08")
+  on_station([hourly("log", "catch_up"), prune(["summary"]), too_long], () => {
+    expect run_command("run --for 5m --only prune").exit_code == 0
+    expect runs() == ["prune 06 08"]
+  })
+}
+
+test "a run under --only takes its turn after those of the other jobs" {
+  on_station([hourly("a", "catch_up"), hourly("b", "catch_up")], () => {
+    for only in ["--only b", "--only b", "--only a", ""] {
+      expect run_command("run --for 15s {only}").exit_code == 0
+    }
+
+    expect Work.runs.map(line => copy line[..1]).join("") == "bbab"
+  })
+}
