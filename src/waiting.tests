@@ -1,5 +1,6 @@
 // Jobs that wait for others.
 import sim
+import tasks
 import server/scenarios {
   CommandResult, move_clock, read_file, run_command, start_command, wait, write_file,
 }
@@ -259,5 +260,39 @@ test "a run under --only takes its turn after those of the other jobs" {
     }
 
     expect Work.runs.map(line => copy line[..1]).join("") == "bbab"
+  })
+}
+
+test "however three callers interleave, each job follows the last through every period" {
+  set_time_limit(120s)
+  on_station([prune(["upload"]), upload(), summary()], () => {
+    outcomes = simulate(only: [], () => tasks.map_index(3, _ => run_command("run --for 1h")))
+    expect outcomes.map(outcome => outcome.stderr) == ["", "", ""]
+    expect not Work.has_overlap
+
+    var reached = Map.of(["summary", "upload", "prune"], name => (Text(name), Text("06")))
+    for line in runs() {
+      [name, start, end] = line.words().list() else panic("not a run")
+      expect start == reached[name]
+      reached[name] = end
+      expect reached["prune"] <= reached["upload"] <= reached["summary"]
+    }
+
+    expect reached["prune"] == "09"
+  })
+}
+
+test "after a kill, a power cut or a bad disk, no period is summarized once it's been pruned" {
+  set_time_limit(120s)
+
+  // Each job owes one period, so a step of the clock can't split its run.
+  on_station([summary(), prune(["summary"])].map(job => job.replace(`"1h"`, `"3h"`)), () => {
+    _ = simulate(() => run_command("run --for 5m"))
+    reboot(1m)
+    expect run_command("run --for 5m").exit_code == 0
+
+    var order = runs()
+    order.dedup()
+    expect order == ["summary 06 09", "prune 06 09"]
   })
 }
