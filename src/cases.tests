@@ -1,0 +1,93 @@
+// The owner's cases for jobs that wait. Each period is 20 years long.
+import server/scenarios { CommandResult, move_clock, run_command, start_command, wait, write_file }
+import ./station { Observer, Work, hourly, on_station, waiting }
+
+with scenarios, Work = Observer {}
+
+fn job(name: Str, after: [Str] = [], from: Int = 1980, missed: Str = "catch_up") -> Text {
+  waiting(hourly(name, missed, deletes: name == "prune"), after)
+    .replace("2027-03-01T06", "{from}-01-01T00")
+    .replace(`"1h"`, `"7305d"`)
+}
+
+fn once(name: Str, after: [Str] = [], from: Int = 1980) -> Text {
+  job(name, after, from, "run_once")
+}
+
+fn done(name: Str, start: Int, end: Int) -> Text {
+  "{name}: done {start}-01-01T00:00:00Z to {end}-01-01T00:00:00Z\n"
+}
+
+fn both(start: Int, end: Int) -> Text { done("summary", start, end) + done("upload", start, end) }
+
+fn chain() -> List<Text> {
+  [once("prune", ["summary", "upload"]), job("upload", ["summary"]), job("summary")]
+}
+
+test "prune runs once, after both backlogs" {
+  on_station(chain(), () => {
+    expect run_command("run --for 5m")
+      == CommandResult { stdout: both(1980, 2000) + both(2000, 2020) + done("prune", 1980, 2020) }
+  })
+}
+
+test "prune runs as far as a summary that fails, and the next caller does the rest" {
+  on_station(chain(), () => {
+    caller = start_command("run --for 5m")
+    wait(5s)
+    Work.broken = Set.of(["summary"])
+    expect caller.wait_for_exit(5m) == 1
+    expect caller.stdout() == both(1980, 2000) + done("prune", 1980, 2000)
+    expect caller.stderr().contains("summary")
+
+    Work.broken = Set()
+    expect run_command("run --for 5m")
+      == CommandResult { stdout: both(2000, 2020) + done("prune", 2000, 2020) }
+  })
+}
+
+test "the periods needn't match" {
+  later = [once("prune", ["summary"], 1985), job("upload", ["summary", "summary"], 1985)]
+  on_station(later + [job("summary")], () => {
+    summaries = done("summary", 1980, 2000) + done("summary", 2000, 2020)
+    expect run_command("run --for 5m") == CommandResult {
+      stdout: summaries + done("upload", 1985, 2005) + done("prune", 1985, 2005),
+    }
+  })
+}
+
+test "a jump that holds the summary keeps back the mail" {
+  on_station([job("summary"), once("mail", ["summary", "beacon"]), once("beacon")], () => {
+    move_clock(5h)
+    outcome = run_command("run --for 5m")
+    expect outcome.exit_code == 3 and outcome.stderr.contains("held")
+    expect outcome.stdout == done("beacon", 1980, 2020)
+  })
+}
+
+test "a later `from` releases a job, unless the progress is damaged" {
+  late = [job("summary", from: 2020), job("survey", from: 2020)]
+  on_station(late + [once("prune", ["summary"]), once("mail", ["survey"])], () => {
+    write_file("/var/lib/chores/jobs/summary/progress.json", `{"done_until":`)
+    outcome = run_command("run --for 5m")
+    expect outcome.exit_code == 1 and outcome.stderr.contains("damaged")
+    expect outcome.stdout == done("mail", 1980, 2020)
+  })
+}
+
+test "working toward prune leaves out the beacon and the mail" {
+  needed = [once("prune", ["upload"]), job("upload", ["summary"]), job("summary")]
+  on_station([once("beacon")] + needed + [job("mail", ["summary"])], () => {
+    expect run_command("run --for 5m --only prune")
+      == CommandResult { stdout: both(1980, 2000) + both(2000, 2020) + done("prune", 1980, 2020) }
+  })
+}
+
+test "a cycle stops even the jobs that aren't in it" {
+  cycle = [job("summary", ["prune"]), job("upload", ["summary"]), once("prune", ["upload"])]
+  on_station([once("beacon")] + cycle, () => {
+    outcome = run_command(each("run --for 5m", "run --for 5m --only beacon"))
+    expect outcome.exit_code == 2 and outcome.stdout == ""
+    expect outcome.stderr.ends_with("in a cycle: summary, prune, upload\n")
+  })
+}
