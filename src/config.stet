@@ -1,5 +1,4 @@
 // Reads the technician's list of jobs.
-import graph
 import json { Json }
 import system
 import time
@@ -8,14 +7,6 @@ import ./schedule { Length, Missed, Schedule }
 import ./trust { Allowance }
 
 pub data Config { longest_shutdown: Allowance, jobs: List<Job> }
-
-// Returns the goal and the jobs that it waits for, directly or through others, or none if no job
-// has that name.
-pub fn Config.needed_for(self, goal: Str) -> Set<Name>? {
-  found = try @jobs.first_where(job => job.name == goal)
-  waits = Map.of(@jobs, job => (copy job.name, job.awaited()))
-  graph.reachable([copy found.name], name => copy waits[name])
-}
 
 pub fn Config.names(self) -> Set<Name> { Set.of(@jobs.map(job => copy job.name)) }
 
@@ -52,11 +43,13 @@ type Entries = List<Entry>
 
 data ConfigFile is Json { longest_shutdown: Span = Span { length: 72h }, jobs: Entries }
 
-// A mistake in what the jobs wait for.
-pub data BadOrder { message: Text }
+// A name in a job's `after` that no job has.
+pub data UnknownJob { waiter: Name, name: Text }
 
-pub BadOrder is Shown {
-  fn text(self) -> LogLine { system.unquoted_line(@message) }
+pub UnknownJob is Shown {
+  fn text(self) -> LogLine {
+    system.unquoted_line("{@waiter} waits for \"{@name}\", but no job has that name")
+  }
 }
 
 pub fn parse(contents: [u8]) -> Config {
@@ -66,22 +59,13 @@ pub fn parse(contents: [u8]) -> Config {
     entry => (Text(entry.name), Prerequisite { name: entry.name, from: entry.from }),
   )
   listed = file.jobs.map(entry => job_of(entry, known))
-  refuse_cycles(listed)
   Config { longest_shutdown: file.longest_shutdown.length, jobs: listed }
-}
-
-fn refuse_cycles(listed: [Job]) {
-  waits = listed.flat_map(job => job.after.map(other => (copy job.name, copy other.name)))
-  if graph.dependency_order(listed.map(job => copy job.name), waits) is :cycle(names) {
-    fail BadOrder { message: "these jobs wait for themselves, in a cycle: {names.join(", ")}" }
-  }
 }
 
 fn job_of(entry: Entry, known: Map<Text, Prerequisite>) -> Job {
   var after = List<Prerequisite>()
   for name in Set.of(entry.after) {
-    after.push(known.get(name)
-      else fail BadOrder { message: "{entry.name} waits for \"{name}\", but no job has that name" })
+    after.push(known.get(name) else fail UnknownJob { waiter: entry.name, name })
   }
 
   Job {

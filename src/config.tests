@@ -65,20 +65,3 @@ test "an unknown name in `after` is given" {
   expect problem_with(waiting([("a", ""), ("b", "\"a\", \"{name}\"")]))
     == "b waits for \"{name}\", but no job has that name"
 }
-
-test "a cycle is refused, and only its jobs are named" {
-  cycle = "these jobs wait for themselves, in a cycle:"
-  expect problem_with(waiting([("a", `"a"`)])) == "{cycle} a"
-  expect problem_with(waiting([
-    ("a", `"b"`),
-    ("b", `"e", "c"`),
-    ("c", `"d"`),
-    ("d", `"b"`),
-    ("e", ""),
-  ])) == "{cycle} b, c, d"
-}
-
-test "two ways to the same job aren't a cycle" {
-  expect problem_with(waiting([("a", `"b", "c"`), ("b", `"d"`), ("c", `"d"`), ("d", "")]))
-    == "accepted"
-}

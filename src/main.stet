@@ -3,6 +3,7 @@ import cli
 import io
 import sockets
 import ./config { Config }
+import ./order
 import ./report
 import ./runner
 import ./store { Store }
@@ -87,7 +88,13 @@ data BadJobs { message: Text }
 
 fn load_config(file: Path) -> Config {
   contents = io.read(file) catch e { fail BadJobs { message: "{e.unquoted()}" } }
-  config.parse(contents) catch e { fail BadJobs { message: "{file.display()}: {e}" } }
+  setup = config.parse(contents) catch e { fail BadJobs { message: "{file.display()}: {e}" } }
+  if order.find_cycle(setup.jobs) is some(names) {
+    problem = "these jobs wait for themselves, in a cycle: {names.join(", ")}"
+    fail BadJobs { message: "{file.display()}: {problem}" }
+  }
+
+  setup
 }
 
 fn run_jobs(state: Store, jobs_file: Path, run: Run) -> Outcome {
@@ -95,7 +102,7 @@ fn run_jobs(state: Store, jobs_file: Path, run: Run) -> Outcome {
   setup = load_config(jobs_file)
   wanted = match run.only {
     none => setup.names()
-    some(goal) => setup.needed_for(goal)
+    some(goal) => order.needed_for(goal, setup.jobs)
       else fail BadJobs { message: "{jobs_file.display()} has no job named \"{goal}\"" }
   }
 
