@@ -1,6 +1,6 @@
 // A job, and how far the clock and the jobs that it waits for let it run.
 import ./progress { Progress }
-import ./schedule { Period, Schedule }
+import ./schedule { Period, Schedule, end_of_time }
 import ./trust { Finding, Judgment }
 
 const name_characters = ascii_set_where(c => c is 'a'..='z' | 'A'..='Z' | '0'..='9' | '-' | '_')
@@ -77,11 +77,52 @@ pub fn Job.next_period(self, done_until: Moment?, finding: Finding) -> Period? {
   @schedule.next_owed(done_until, @now(try finding.judgment))
 }
 
+// Every job that it waits for has progress that can be used, and has completed or given up
+// everything before `end`.
+spec fn Job.is_released(self, end: Moment, records: Records) -> Bool {
+  every other in @after {
+    records.get(other.name) is some(saved)
+      and (end <= other.from or (saved.done_until is some(done) and end <= done))
+  }
+}
+
 // A run is partial if it leaves periods owed that only the wait for other jobs keeps back.
 pub data Run { period: Period, is_partial: Bool }
 
 // Returns as much of `next_period` as the jobs that it waits for have all reached.
 pub fn Job.next_run(self, done_until: Moment?, finding: Finding, records: Records) -> Run? {
+  // It waits just when the clock allows a run, but another job hasn't reached the oldest period's
+  // end.
+  spec allowed = @next_period(done_until, finding)
+  claim (result is not none)
+    == (allowed is not none and @is_released(@schedule.next_due(done_until), records))
+
+  // Waiting only ever takes periods off the end of a run.
+  claim if result is some(run) {
+    allowed is some(whole)
+      and run.period.start == whole.start
+      and run.period.end <= whole.end
+      and run.is_partial == (run.period.end < whole.end)
+      and @is_released(run.period.end, records)
+  }
+
+  // What's left covers nothing that's done, and is still made of whole periods.
+  claim if result is some(run) and done_until is some(done) {
+    done <= run.period.start <= run.period.end
+  }
+
+  claim if result is some(run)
+      and run.is_partial
+      and allowed is some(whole)
+      and whole.end < end_of_time {
+    run.period.start < run.period.end and @schedule.is_boundary(run.period.end)
+  }
+
+  // A partial run is a run-once job's, and leaves no whole period that the others have reached.
+  claim if result is some(run) and run.is_partial {
+    @schedule.missed is :run_once and not @is_released(run.period.end + @schedule.length, records)
+  }
+
   owed = try @next_period(done_until, finding)
   var limit = owed.end
   for other in @after { limit = min(limit, try other.reached(records)) }

@@ -208,6 +208,15 @@ fn attempt(
     }
   }
 
+  // Every job that it waits for has reached the period's end, by progress that it has just read.
+  claim before shell.run(started, covered, _) {
+    every other in started.after {
+      any Store.progress_of(_, name) returned saved {
+        name == other.name and covered.end <= max(saved.done_until else other.from, other.from)
+      }
+    }
+  }
+
   // Saved progress moves only to the end of a period whose command succeeded, and never back.
   claim before Claim.save(_, saving) {
     last Store.progress_of returned saved

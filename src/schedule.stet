@@ -15,9 +15,9 @@ pub data Schedule { from: Moment, length: Length, missed: Missed }
 pub data Period { start: Moment, end: Moment }
 
 // Sums of times are clamped a little after this, in the year 20,000 or so.
-const end_of_time = Moment.epoch() + 24h * 365 * 18_000
+pub const end_of_time = Moment.epoch() + 24h * 365 * 18_000
 
-spec fn Schedule.is_boundary(self, at: Moment) -> Bool {
+pub spec fn Schedule.is_boundary(self, at: Moment) -> Bool {
   (at.micros() - @from.micros()) % @length.micros() == 0
 }
 

@@ -125,6 +125,10 @@ pub fn Store.progress_of(self, job: Str) -> Progress {
 // Leaves out a job whose progress is damaged or can't be read. That's its own failure, and not one
 // of the jobs that wait for it.
 pub fn Store.readable_progress(self, names: [Name]) -> Records {
+  claim every job, record in result {
+    any Store.progress_of(_, name) returned saved { name == job and saved == record }
+  }
+
   var records = Records()
   for name in names {
     record = @progress_of(name) catch _ { continue }
