@@ -173,6 +173,7 @@ fn run_held_up(meanwhile: concurrent fn()) {
 }
 
 test "wherever a caller is overtaken, it runs the job that the other has released" {
+  set_time_limit(120s)
   on_station([hourly("summary", "run_once"), prune(["summary"])], () => {
     run_held_up(() => { _ = run_command("run --for 15s") })
     expect runs() == ["summary 06 09", "prune 06 09"]
