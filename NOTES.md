@@ -1,13 +1,12 @@
 # Notes
 
 ## Open questions
-- **Should a partial run ever go ahead of other work?** It doesn't, as the ticket says. So while every offer is used up by a backlog, or by a job that keeps failing, a `prune` that could only run in part doesn't run at all. `--only prune` leaves out the jobs that it doesn't wait for.
-- **Should a period that was completed early release other jobs?** It does, since it's a saved completion. While the clock is ahead, a `run_once` job that doesn't delete may run one period early, so a `prune` that waits for it may later delete readings that it never saw. A `catch_up` job never runs early.
+- **Should `skip` take a period while an older one is still owed?** It refuses, and names the oldest. The job couldn't go on with the next period, or release those that wait for it, without passing the older ones (rules 3 and 10). The alternative is to save the skip until the job gets there. That matters most for a `run_once` job with a bad day in the middle of its run, where today the days before it have to be skipped too.
 
 ## Rules that must always hold
 1. A completed period is never run again, whatever the clock does.
 2. A suspicious forward jump starts no catch-up or deletion job until I confirm it. Waiting or rebooting doesn't confirm it.
-3. A job's missed periods run oldest first, and none is left out.
+3. A job's missed periods run oldest first, and none is left out unless I skip that very period.
 4. Only one caller works on a job at a time, even if a caller is killed.
 5. A period counts as completed only if its command succeeded.
 6. A caller starts only jobs that fit in what's left of the time it offered.
@@ -16,6 +15,8 @@
 9. A shutdown within `longest_shutdown`, from a clock that was trusted and undisputed, needs no confirmation.
 10. No command starts for a period unless every job in its `after` has reached that period's end.
 11. Waiting never makes a job skip or repeat a period.
+12. `skip` starts no command.
+13. Once `skip` has said that a period is skipped, no command starts for it, even after a power cut. That's the skipped job's command: those that wait for it are released as if it had completed the period.
 
 ## Other rules
 - Nothing runs before the first confirmation.
@@ -25,18 +26,24 @@
 - A short offer doesn't shorten the wait for the clock's lock, so `run --for 1s` can take 10 s.
 - Jobs that may start take turns in rounds, one period each, starting with the one that was started longest ago. One that's released during a round joins the next. Runs under `--only` count as turns too.
 - A run is partial only if the jobs in its `after` cut it short, and not if the clock does. Partial runs take turns among themselves, and after each the caller looks for other work again.
+- A partial run never goes ahead of other work. So while a backlog or a failing job uses up every offer, a job that could only run in part doesn't run at all.
+- A period that was completed early, while the clock was ahead, releases other jobs like any other.
 - Only the jobs that `after` names are looked at. One that's held or failing still releases the periods that it has already reached.
 - A mistake in any job's `after` stops `run --only` too.
 - `turn` and `attempts` stop growing at 2^56, which only an edited progress.json reaches. Jobs whose turns have got there go in the order of the jobs file.
 - A caller passes over a job that another holds, and leaves when there's nothing more that it can start. `report` holds an interrupted job for an instant, to see whether it's running.
-- A caller doesn't retry a job that failed for it. There's no limit on tries by later callers.
+- `skip` holds its job for an instant, even if it then refuses, so a caller may pass the job over. It doesn't wait for a job that another caller holds, or stop its command: the period is not skipped.
+- `skip` looks at the jobs file, then the clock, then the job, and the first that stops it decides the exit code. A damaged record of the time exits with 1.
+- A period that's already skipped isn't owed, so skipping it again exits with 1. Nothing that's saved tells it from a completed one.
+- A skip is never taken back, since it may already have released another job. If the disk shows it but can't be synced, on a second try too, `skip` says "not skipped for certain" and exits with 1. The period is then gone, unless a power cut brings it back.
+- A caller doesn't retry a job that failed for it, even if that period is then skipped. There's no limit on tries by later callers.
 - An offer runs from the start of the call, and time spent waiting comes out of it. A job that stops fitting while its caller waits is left for the next caller, and that isn't a failure.
 - A command that's stopped gets SIGTERM, and SIGKILL 2 s later. That, saving state, and waiting up to 10 s at a time for the clock's lock can take a caller past its offer.
 - A command fails if processes that it started are still running a second after it exits. They're killed.
 - Ctrl-C, SIGTERM, SIGHUP and a caller's death all stop its command. Chores ignores Ctrl-Z.
 - A jump doesn't stop a command that's already running.
 - Small steps of the clock add up within a boot, and are a jump once they pass 5 minutes.
-- Time that the machine was on after a boot's last saved check counts as part of the shutdown, and so does a jump in that time. A call with a bad jobs file, an unknown name after `--only` or a full disk saves none.
+- Time that the machine was on after a boot's last saved check counts as part of the shutdown, and so does a jump in that time. A call with a bad jobs file, an unknown name after `--only` or `skip`, or a full disk saves none.
 - `report` checks the clock as `run` does, and a jump that it sees is remembered. A caller that a signal stops checks it once more, and may wait up to 5 s to do so. It gives up 10 s after the signal, even if cutting a huge log has left no time for that.
 - A refused `confirm` checks the clock too, with no allowance for a shutdown. So if it's a boot's first call, the time switched off counts as a jump, and other jobs go by the counted time.
 - A refusal is saved even on a full disk, so long as an empty file can be made. If it can't be, `confirm` says that it may hold no jobs.
