@@ -6,13 +6,14 @@ import ./config { Config }
 import ./order
 import ./report
 import ./runner
+import ./skip
 import ./store { Store }
 import ./trust { Finding }
 import ./wording
 
-// There's no way round the claims of `runner.attempt`.
+// There's no way round the claims of `runner.attempt` and `skip.give_up`.
 claim never uses programs except [runner.attempt]
-claim never uses store.Claim.save except [runner.attempt]
+claim never uses store.Claim.save except [runner.attempt, skip.give_up]
 
 // Only a check or a confirmation changes the record of the time, and only a person confirms.
 claim never uses io.save except [store.Claim.save, store.ClockLock.save]
@@ -45,9 +46,10 @@ data Options {
 }
 
 type Action =
-  | run(Run)               // work on the overdue jobs that fit in the time offered
-  | report                 // list what's still owed
+  | run(Run)  // work on the overdue jobs that fit in the time offered
+  | report  // list what's still owed
   | confirm(time: Moment)  // trust the clock, given the real time, like 2027-03-01T09:00:00Z
+  | skip(job: Text, time: Moment)  // give up the job's oldest owed period, which starts at TIME
 
 data Run {
   offer: Offer,  // how long you can spare, like 90s or 5m
@@ -86,6 +88,10 @@ fn complain(outcome: Outcome, message: Str) -> Outcome {
 
 data BadJobs { message: Text }
 
+fn no_such_job(file: Path, name: Str) -> BadJobs {
+  BadJobs { message: "{file.display()} has no job named \"{name}\"" }
+}
+
 fn load_config(file: Path) -> Config {
   contents = io.read(file) catch e { fail BadJobs { message: "{e.unquoted()}" } }
   setup = config.parse(contents) catch e { fail BadJobs { message: "{file.display()}: {e}" } }
@@ -102,8 +108,7 @@ fn run_jobs(state: Store, jobs_file: Path, run: Run) -> Outcome {
   setup = load_config(jobs_file)
   wanted = match run.only {
     none => setup.names()
-    some(goal) => order.needed_for(goal, setup.jobs)
-      else fail BadJobs { message: "{jobs_file.display()} has no job named \"{goal}\"" }
+    some(goal) => order.needed_for(goal, setup.jobs) else fail no_such_job(jobs_file, goal)
   }
 
   (summary, received) = sockets.until_signal([:int, :term, :hup], stop_wait, () => {
@@ -141,6 +146,20 @@ fn confirm_clock(state: Store, stated: Moment) -> Outcome {
   :fine
 }
 
+fn skip_period(state: Store, jobs_file: Path, name: Str, start: Moment) -> Outcome {
+  setup = load_config(jobs_file)
+  job = setup.jobs.first_where(listed => listed.name == name) else fail no_such_job(jobs_file, name)
+  period = skip.give_up(state, job, start, setup.longest_shutdown) catch e {
+    return match e {
+      skip.ClockInDoubt(doubt) => complain(:clock_in_doubt, wording.clock(doubt.finding))
+      else => complain(:failed, "{name}: not skipped: {e}")
+    }
+  }
+
+  Console.print("{name}: skipped {wording.period(period)}")
+  :fine
+}
+
 fn perform(options: Options) -> Outcome {
   // Every action confirms the clock or checks it, or a reboot could pass a jump off as a shutdown.
   claim if succeeds { Store.confirm_clock returned _ or Store.check_clock called }
@@ -151,6 +170,7 @@ fn perform(options: Options) -> Outcome {
     :run(run) => run_jobs(state, jobs_file, run)
     :report => print_report(state, load_config(jobs_file))
     :confirm(stated) => confirm_clock(state, stated)
+    :skip(name, start) => skip_period(state, jobs_file, name, start)
   }
 }
 

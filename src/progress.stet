@@ -8,9 +8,10 @@ import ./schedule { Period }
 pub type Status = idle | started | failed(Text)
 
 pub type Progress {
+  // The end of the last period that was completed or skipped.
   pub readonly done_until: Moment?,
   pub readonly status: Status,
-  // How many times the job has been started since it last succeeded.
+  // How many times the job has been started since `done_until` last moved.
   pub readonly attempts: Size,
   // Higher for jobs that were started more recently. A date wouldn't do, since dates can go back.
   pub readonly turn: Size,
@@ -20,7 +21,7 @@ pub type Progress {
     if old @done_until is some(was) { @done_until is some(now) and now >= was }
   }
 
-  // Nothing but a completion counts.
+  // Nothing but a completion counts. A skip is saved as one.
   claim every method except [complete] { @done_until == old @done_until }
 
 pub Progress is Json { is_saved = true }

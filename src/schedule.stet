@@ -51,6 +51,11 @@ pub fn Schedule.next_owed(self, done_until: Moment?, now: Moment) -> Period? {
   Period { start: @resume_at(done_until), end }
 }
 
+// Returns just the oldest period that's owed at `now`, even if the job would run once for several.
+pub fn Schedule.oldest_owed(self, done_until: Moment?, now: Moment) -> Period? {
+  Schedule { ..self, missed: :catch_up }.next_owed(done_until, now)
+}
+
 // Returns when the oldest period that isn't done ends.
 pub fn Schedule.next_due(self, done_until: Moment?) -> Moment {
   // It's the first boundary after the job's progress.

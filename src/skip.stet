@@ -1,0 +1,48 @@
+// Gives up one period of a job, at the technician's word.
+must not panic
+
+import system
+import time
+import ./jobs { Job }
+import ./schedule { Period }
+import ./store { Store }
+import ./trust { Allowance, Finding }
+
+pub data ClockInDoubt { finding: Finding }
+
+pub type Refusal =
+  | in_use
+  | nothing_owed
+  | wrong_start(Moment)  // The oldest period that's owed starts here instead.
+
+pub Refusal is Shown {
+  fn text(self) -> LogLine {
+    match self {
+      :in_use => "another caller is working on the job"
+      :nothing_owed => "the job owes no period"
+      :wrong_start(oldest) => {
+        // This keeps any fraction of a second, which the report leaves out.
+        exact = system.unquoted_line(time.Timestamp.of(oldest).text())
+        "only the oldest owed period can be given up, and that starts at {exact}"
+      }
+    }
+  }
+}
+
+// Gives up the period that starts at `start`, and returns it. That has to be the oldest that the
+// job owes, or going on from its end would leave out those before it.
+pub fn give_up(state: Store, job: Job, start: Moment, longest_shutdown: Allowance) -> Period {
+  // This comes first, so that no caller is kept from the job during a wait for the clock's lock.
+  finding = state.check_clock(longest_shutdown)
+  seen = finding.judgment else fail ClockInDoubt { finding }
+  if finding.needs_attention() { fail ClockInDoubt { finding } }
+
+  held = state.try_claim(job.name) else fail Refusal.in_use
+  var record = state.progress_of(job.name)
+  period = job.schedule.oldest_owed(record.done_until, seen.clock) else fail Refusal.nothing_owed
+  if period.start != start { fail Refusal.wrong_start(period.start) }
+
+  record.complete(period)
+  held.save(record)
+  period
+}

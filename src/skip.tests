@@ -1,0 +1,164 @@
+// Giving up a period.
+import server/scenarios {
+  CommandResult, move_clock, read_file, run_command, start_command, wait, write_file,
+}
+import ./station { Observer, Work, hourly, jobs_file, on_new_station, on_station, reboot, waiting }
+
+with scenarios, Work = Observer {}
+
+const progress_file = "/var/lib/chores/jobs/summary/progress.json"
+const log_file = "/var/lib/chores/jobs/summary/output.log"
+const skip_first = "skip summary 2027-03-01T06:00:00Z"
+const first_skipped = "summary: skipped 2027-03-01T06:00:00Z to 2027-03-01T07:00:00Z\n"
+
+fn summary() -> Text { hourly("summary", "catch_up") }
+fn upload() -> Text { waiting(hourly("upload", "catch_up"), ["summary"]) }
+
+// The runs so far, with just the hours, as in "summary 06 07".
+fn runs() -> List<Text> { Work.runs.map(line => line.replace("03-01T", "")) }
+
+fn last_row() -> Text {
+  run_command("report").stdout.lines().last_items(1)[0].words().list().join(" ")
+}
+
+fn refused(why: Str) -> CommandResult {
+  CommandResult { exit_code: 1, stderr: "chores: summary: not skipped: {why}\n" }
+}
+
+fn oldest_is(start: Str) -> CommandResult {
+  refused("only the oldest owed period can be given up, and that starts at {start}")
+}
+
+test "a skip starts nothing, releases those that wait, and lets the job go on" {
+  on_station([summary(), upload()], () => {
+    expect run_command(each(skip_first, "skip summary 2027-03-01T19:00:00+13:00"))
+      == CommandResult { stdout: first_skipped }
+    expect Work.runs.is_empty()
+
+    Work.broken = Set.of(["summary"])
+    expect run_command("run --for 5m").exit_code == 1
+    expect runs() == ["summary 07 08", "upload 06 07"]
+  })
+}
+
+test "a run-once job loses just one period" {
+  on_station([hourly("summary", "run_once")], () => {
+    expect run_command(skip_first) == CommandResult { stdout: first_skipped }
+    expect run_command("run --for 5m").exit_code == 0
+    expect runs() == ["summary 07 09"]
+  })
+}
+
+test "a job that's waiting can be skipped, and waits on for its next period" {
+  on_station([summary(), upload()], () => {
+    if each(false, true) { write_file(progress_file, "") }
+    expect run_command("skip upload 2027-03-01T06:00:00Z").exit_code == 0
+    expect last_row() == "upload 2 2027-03-01T07:00:00Z 30s waiting for summary"
+  })
+}
+
+test "the period and its attempts leave the report, and the turn and the log stay" {
+  on_station([summary()], () => {
+    status = each(`{"failed":"exited with 1"}`, `"started"`)
+    write_file(progress_file, `{"attempts":4,"turn":7,"status":` + status + "}")
+    write_file(log_file, "no readings")
+    expect last_row().contains("attempt 4")
+
+    expect run_command(skip_first).exit_code == 0
+    expect last_row() == "summary 2 2027-03-01T07:00:00Z 30s ready"
+    expect read_file(progress_file) is some(saved) and saved.contains(`"attempts":0,"turn":7`)
+    expect read_file(log_file) == "no readings"
+  })
+}
+
+test "any time but the start of the oldest owed period is refused" {
+  on_station([hourly("summary", each("catch_up", "run_once"))], () => {
+    at = each("05:00:00", "06:00:00.000001", "06:30:00", "07:00:00", "08:00:00", "09:00:00")
+    expect run_command("skip summary 2027-03-01T{at}Z") == oldest_is("2027-03-01T06:00:00Z")
+    expect read_file(progress_file) is none
+  })
+}
+
+test "a skip that's repeated gives up no second period" {
+  on_station([summary()], () => {
+    expect run_command(skip_first).exit_code == 0
+    saved = read_file(progress_file)
+    expect run_command(skip_first) == oldest_is("2027-03-01T07:00:00Z")
+    expect read_file(progress_file) == saved
+  })
+}
+
+test "a period can't be skipped until it has ended" {
+  on_station([summary().replace(`"1h"`, `"3h1m"`)], () => {
+    expect run_command(skip_first) == refused("the job owes no period")
+    wait(1m)
+    expect run_command(skip_first).exit_code == 0
+  })
+}
+
+test "a refusal gives a start exactly, so that it can be copied" {
+  on_station([summary().replace("06:00:00Z", "06:00:00.125Z")], () => {
+    expect run_command(skip_first) == oldest_is("2027-03-01T06:00:00.125Z")
+    expect run_command("skip summary 2027-03-01T06:00:00.125Z").exit_code == 0
+  })
+}
+
+test "a job that's running isn't skipped, and its command goes on" {
+  on_station([summary()], () => {
+    caller = start_command("run --for 15s")
+    wait(1s)
+    expect run_command(skip_first) == refused("another caller is working on the job")
+    expect caller.wait_for_exit(1m) == 0 and caller.stdout().starts_with("summary: done")
+  })
+}
+
+test "a clock that needs attention gets run's message, even if the progress is damaged" {
+  on_new_station([summary()], () => {
+    trouble = each("unconfirmed", "ahead", "behind", "disputed")
+    if trouble != "unconfirmed" { _ = run_command("confirm 2027-03-01T09:00:00Z") }
+    if trouble == "ahead" { move_clock(5h) }
+    if trouble == "behind" { move_clock(-1h) }
+    if trouble == "disputed" { _ = run_command("confirm 2027-03-01T08:00:00Z") }
+    message = run_command("run --for 0s").stderr
+
+    if each(false, true) { write_file(progress_file, "") }
+    saved = read_file(progress_file)
+    expect run_command(skip_first) == CommandResult { exit_code: 3, stderr: message }
+    expect read_file(progress_file) == saved
+  })
+}
+
+test "a jump that only a skip has seen doesn't pass for a shutdown" {
+  on_station([summary()], () => {
+    has_jumped = each(false, true)
+    if has_jumped { move_clock(5h) }
+    _ = run_command("skip summary 2000-01-01T00:00:00Z")
+    reboot(1h)
+    expect run_command(skip_first).exit_code == if has_jumped { 3 } else { 0 }
+  })
+}
+
+test "damaged state is left as it is" {
+  on_station([summary()], () => {
+    file = each(progress_file, "/var/lib/chores/clock/anchor.json")
+    write_file(file, "[")
+    outcome = run_command(skip_first)
+    expect outcome.exit_code == 1 and outcome.stdout == ""
+    expect outcome.stderr.contains("not skipped") and outcome.stderr.contains("is damaged")
+    expect read_file(file) == "["
+  })
+}
+
+test "an unknown job, an unreadable time or a mistake in the jobs exits with 2" {
+  on_station([summary()], () => {
+    expect run_command("skip sumary 2027-03-01T06:00:00Z") == CommandResult {
+      exit_code: 2,
+      stderr: "chores: /etc/chores.json has no job named \"sumary\"\n",
+    }
+
+    expect run_command("skip summary yesterday").exit_code == 2
+    write_file("/etc/chores.json", jobs_file([waiting(summary(), ["upload"]), upload()]))
+    expect run_command(skip_first).exit_code == 2
+    expect read_file(progress_file) is none
+  })
+}
