@@ -152,6 +152,10 @@ fn skip_period(state: Store, jobs_file: Path, name: Str, start: Moment) -> Outco
   period = skip.give_up(state, job, start, setup.longest_shutdown) catch e {
     return match e {
       skip.ClockInDoubt(doubt) => complain(:clock_in_doubt, wording.clock(doubt.finding))
+      skip.HalfSaved(half) => complain(
+        :failed,
+        "{name}: not skipped for certain, as a power cut may undo it: {half.cause}",
+      )
       else => complain(:failed, "{name}: not skipped: {e}")
     }
   }

@@ -1,6 +1,7 @@
 // Gives up one period of a job, at the technician's word.
 must not panic
 
+import io
 import system
 import time
 import ./jobs { Job }
@@ -9,6 +10,9 @@ import ./store { Store }
 import ./trust { Allowance, Finding }
 
 pub data ClockInDoubt { finding: Finding }
+
+// The saved progress may show the skip, but a power cut could undo it.
+pub data HalfSaved { cause: io.Error }
 
 pub type Refusal =
   | in_use
@@ -38,11 +42,20 @@ pub fn give_up(state: Store, job: Job, start: Moment, longest_shutdown: Allowanc
   if finding.needs_attention() { fail ClockInDoubt { finding } }
 
   held = state.try_claim(job.name) else fail Refusal.in_use
-  var record = state.progress_of(job.name)
-  period = job.schedule.oldest_owed(record.done_until, seen.clock) else fail Refusal.nothing_owed
+  found = state.progress_of(job.name)
+  period = job.schedule.oldest_owed(found.done_until, seen.clock) else fail Refusal.nothing_owed
   if period.start != start { fail Refusal.wrong_start(period.start) }
 
+  var record = copy found
   record.complete(period)
-  held.save(record)
+  held.save(record) catch e {
+    is_unchanged = (state.progress_of(job.name) == found) catch _ { false }
+    if is_unchanged { fail e }
+
+    // A save can fail after it has replaced the file. That may already have released another job,
+    // so the skip is finished and not taken back.
+    held.save(record) catch cause { fail HalfSaved { cause } }
+  }
+
   period
 }

@@ -1,6 +1,8 @@
 // Giving up a period.
+import sim
+import tasks
 import server/scenarios {
-  CommandResult, move_clock, read_file, run_command, start_command, wait, write_file,
+  CommandResult, main_host, move_clock, read_file, run_command, start_command, wait, write_file,
 }
 import ./station { Observer, Work, hourly, jobs_file, on_new_station, on_station, reboot, waiting }
 
@@ -10,6 +12,7 @@ const progress_file = "/var/lib/chores/jobs/summary/progress.json"
 const log_file = "/var/lib/chores/jobs/summary/output.log"
 const skip_first = "skip summary 2027-03-01T06:00:00Z"
 const first_skipped = "summary: skipped 2027-03-01T06:00:00Z to 2027-03-01T07:00:00Z\n"
+const all_runs: List<Text> = ["summary 06 07", "summary 07 08", "summary 08 09"]
 
 fn summary() -> Text { hourly("summary", "catch_up") }
 fn upload() -> Text { waiting(hourly("upload", "catch_up"), ["summary"]) }
@@ -160,5 +163,99 @@ test "an unknown job, an unreadable time or a mistake in the jobs exits with 2" 
     write_file("/etc/chores.json", jobs_file([waiting(summary(), ["upload"]), upload()]))
     expect run_command(skip_first).exit_code == 2
     expect read_file(progress_file) is none
+  })
+}
+
+test "however skips and callers interleave, a period is run or skipped, and just once" {
+  set_time_limit(120s)
+  on_station([summary()], () => {
+    commands: List<Text> = [skip_first, "run --for 1h", skip_first, "run --for 1h"]
+    outcomes = simulate(only: [], () => tasks.map_index(4, at => run_command(commands[at])))
+    expect run_command("run --for 1h").exit_code == 0
+
+    skips = outcomes.count(outcome => outcome.stdout == first_skipped)
+    expect skips <= 1 and runs() == all_runs[skips..]
+  })
+}
+
+test "wherever a skip and a caller overtake one another, just one of them gets the period" {
+  set_time_limit(120s)
+  on_station([summary()], () => {
+    (slow, quick) = each((skip_first, "run --for 15s"), ("run --for 15s", skip_first))
+    operation = each(1..=200)
+    (first, second) =
+      sim.pause_at_file_operation(operation, 1m, () => run_command(slow), _ => run_command(quick))
+    if operation == 200 { expect second is none }  // So no operation was left out.
+
+    expect run_command("run --for 5m").exit_code == 0
+    was_skipped = first.stdout == first_skipped or second?.stdout == first_skipped
+    expect runs() == all_runs[if was_skipped { 1 } else { 0 }..]
+  })
+}
+
+test "after a kill, a power cut or a bad disk, a skip that was announced still stands" {
+  set_time_limit(120s)
+  on_station([summary()], () => {
+    told = simulate(() => run_command(skip_first)).stdout
+    expect Work.runs.is_empty()
+
+    reboot(1m)
+    expect run_command("run --for 5m").exit_code == 0
+    expect runs() == all_runs[1..] or (told == "" and runs() == all_runs)
+  })
+}
+
+test "a skip outlasts a power cut, whatever a caller that was killed had left unsynced" {
+  set_time_limit(120s)
+  on_station([summary()], () => {
+    operation = each(1..=150)
+    (_, killed) =
+      sim.pause_at_file_operation(operation, 1m, () => run_command(skip_first), id => sim.kill(id))
+    if operation == 150 { expect killed is none }  // So no operation was left out.
+
+    again = run_command(skip_first)
+    if again == oldest_is("2027-03-01T07:00:00Z") { return }
+    expect again.stdout == first_skipped
+    reboot(1m)
+    expect run_command("run --for 5m").exit_code == 0
+    expect runs() == all_runs[1..]
+  })
+}
+
+// Skips the first period on a disk that `damage` has set to fail, and then mends the disk. Returns
+// the outcome, and whether the period is gone.
+fn skip_on_bad_disk(damage: concurrent fn(edit system.FakeDisk)) -> (CommandResult, Bool) {
+  main_host().edit_disk(disk => damage(edit disk))
+  outcome = run_command(skip_first)
+  main_host().edit_disk(disk => {
+    disk.failing_calls = []
+    disk.syncs_before_failure = none
+  })
+
+  if outcome.stderr.starts_with("chores: /etc/chores.json:") {
+    expect outcome.exit_code == 2
+  } else if outcome.exit_code != 0 {
+    expect outcome.exit_code == 1 and outcome.stdout == ""
+    expect outcome.stderr.contains("not skipped")
+  }
+
+  (outcome, last_row().starts_with("summary 2 "))
+}
+
+test "whichever one call of the disk fails, the period is gone just if it says so" {
+  on_station([summary()], () => {
+    call = each(0..=200)
+    (outcome, is_gone) = skip_on_bad_disk(disk => { disk.failing_calls = [call] })
+    if call == 200 { expect outcome.exit_code == 0 }
+    expect is_gone == (outcome.exit_code == 0)
+  })
+}
+
+test "a disk that stops syncing can leave a skip unsafe, but never without a warning" {
+  on_station([summary()], () => {
+    syncs = each(0..=20)
+    (outcome, is_gone) = skip_on_bad_disk(disk => { disk.syncs_before_failure = syncs })
+    if syncs == 20 { expect outcome.exit_code == 0 }  // So no sync was left out.
+    expect is_gone == (outcome.exit_code == 0 or outcome.stderr.contains("not skipped for certain"))
   })
 }
