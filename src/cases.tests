@@ -1,4 +1,4 @@
-// The owner's cases for jobs that wait. Each period is 20 years long.
+// The owner's cases for jobs that wait, and for `skip`. Each period is 20 years long.
 import server/scenarios { CommandResult, move_clock, run_command, start_command, wait, write_file }
 import ./station { Observer, Work, hourly, on_station, waiting }
 
@@ -89,5 +89,55 @@ test "a cycle stops even the jobs that aren't in it" {
     outcome = run_command(each("run --for 5m", "run --for 5m --only beacon"))
     expect outcome.exit_code == 2 and outcome.stdout == ""
     expect outcome.stderr.ends_with("in a cycle: summary, prune, upload\n")
+  })
+}
+
+fn skipped(name: Str, start: Int, end: Int) -> CommandResult {
+  CommandResult { stdout: "{name}: skipped {start}-01-01T00:00:00Z to {end}-01-01T00:00:00Z\n" }
+}
+
+fn expect_refusal(command: Str, exit_code: Int, words: Str) {
+  outcome = run_command(command)
+  expect outcome.exit_code == exit_code and outcome.stdout == "" and outcome.stderr.contains(words)
+}
+
+fn with_failing_summary(scene: fn()) {
+  on_station(chain().reversed(), () => {
+    write_file(
+      "/var/lib/chores/jobs/summary/progress.json",
+      `{"status": {"failed": "exited with 1"}, "attempts": 4, "turn": 4}`,
+    )
+    scene()
+  })
+}
+
+test "skipping the bad period frees the whole chain" {
+  with_failing_summary(() => {
+    expect run_command("skip summary 1980-01-01T00:00:00Z") == skipped("summary", 1980, 2000)
+    expect run_command("run --for 1m") == CommandResult {
+      stdout: done("upload", 1980, 2000) + both(2000, 2020) + done("prune", 1980, 2020),
+    }
+
+    expect_refusal("skip summary 2020-01-01T00:00:00Z", 1, "not skipped")
+  })
+}
+
+test "a short period that joins two schedules is skipped by itself" {
+  on_station([once("beacon", from: 1985)], () => {
+    write_file(
+      "/var/lib/chores/jobs/beacon/progress.json",
+      `{"done_until": "2000-01-01T00:00:00Z", "status": "idle", "attempts": 0, "turn": 1}`,
+    )
+    expect run_command("skip beacon 2000-01-01T00:00:00Z") == skipped("beacon", 2000, 2005)
+    expect run_command("run --for 1m") == CommandResult { stdout: done("beacon", 2005, 2025) }
+  })
+}
+
+test "the middle of a period, a misspelled job and a jump each stop a skip" {
+  with_failing_summary(() => {
+    expect_refusal("skip summary 1990-01-01T00:00:00Z", 1, "not skipped")
+    expect_refusal("skip sumary 1980-01-01T00:00:00Z", 2, "sumary")
+    move_clock(5h)
+    expect_refusal("skip summary 1980-01-01T00:00:00Z", 3, "confirm")
   })
 }

@@ -14,8 +14,12 @@ data Draft { from: Hour, hours: Hours, runs_once: Bool, after: List<Id>, is_list
 
 type Room = Int where 1 <= it <= 4
 
-// A call has room for so many commands, or else for all.
-data Call { is_an_hour_later: Bool, room: Room?, only: Id?, broken: Id? }
+// A skip names an hour, or else the one that its job has reached.
+data Skip { id: Id, hour: Hour? }
+type Skips = List<Skip> where it.size <= 2
+
+// A call follows some skips. It has room for so many commands, or else for all.
+data Call { is_an_hour_later: Bool, skips: Skips = [], room: Room?, only: Id?, broken: Id? }
 type Calls = List<Call> where it.size <= 4
 
 data Chore { id: Id, draft: Draft, after: List<Id>, reached: Int }
@@ -75,6 +79,24 @@ fn Model.needs(self, goal: Id, id: Id) -> Bool {
   goal == id or @chores[Int(goal)].after.any(other => @needs(other, id))
 }
 
+fn Model.check_skip(edit self, skip: Skip) {
+  chore = @chores[Int(skip.id)]
+  start = skip.hour else chore.reached
+  Work.runs = []
+  outcome = run_command("skip {skip.id.name} {timestamp(start)}")
+  expect Work.runs.is_empty()
+
+  if start == chore.reached and @owed(chore).first() is some(end) {
+    line = "{skip.id.name}: skipped {timestamp(start)} to {timestamp(end)}\n"
+    expect outcome.exit_code == 0 and outcome.stdout == line
+    @chores[Int(skip.id)].reached = end
+  } else {
+    expect outcome.exit_code == 1 and outcome.stderr.contains("not skipped")
+  }
+}
+
+fn timestamp(hour: Int) -> Text { "2027-03-01T{hour.zero_pad(2)}:00:00Z" }
+
 fn Model.check_call(edit self, call: Call) {
   Work.runs = []
   Work.broken = Set.of(Id.all.filter(id => call.broken == id).map(id => Text(id.name)))
@@ -132,6 +154,7 @@ test "the rules on waiting hold for any jobs and calls" (drafts: [Draft; 4], cal
         model.now += 1
       }
 
+      for skip in call.skips { model.check_skip(skip) }
       model.check_report()
       model.check_call(call)
     }

@@ -27,7 +27,7 @@ type Event =
   | repair
 
 // Each event may be followed by a call, or else nobody sees it until later.
-type Call = nobody | report | run | run_until_power_cut
+type Call = nobody | report | run | run_until_power_cut | skip
 type History = List<(Event, Call)> where it.size <= 10
 
 type Model {
@@ -133,6 +133,18 @@ fn Model.check_report(self, report: Str, is_ahead: Bool) {
   }
 }
 
+// Tries to give up the next period of each job.
+fn Model.check_skips(edit self, needs_attention: Bool) {
+  for name in names {
+    start = parse_time("2027-03-01T00:00:00Z") + 1h * @done[name]
+    exit_code = if needs_attention { 3 } else if @done[name] < hour_of(clock()) { 0 } else { 1 }
+    expect run_command("skip {name} {start}").exit_code == exit_code
+    if exit_code == 0 { @done[name] += 1 }
+  }
+
+  expect Work.runs.is_empty()
+}
+
 fn Model.check(edit self, call: Call) {
   if call is :nobody { return }
   (is_trusted, is_ahead) = @look_at_clock()
@@ -165,6 +177,7 @@ fn Model.check(edit self, call: Call) {
       @shut_down(0s)
       @check_runs(is_ahead, was_cut_short: true)
     }
+    :skip => @check_skips(needs_attention: exit_code == 3)
   }
 }
 

@@ -41,6 +41,21 @@ END
   has out 'log: done'
 done
 
+# Skips race callers for 100 periods, and each is either run or skipped.
+: > starts
+one_job 100 1m <<'END'
+echo "$CHORE_START" >> "$HERE/starts"
+END
+oldest() { chores report | awk '$1 == "log" && $2 > 0 { print $3 }'; }
+while start=$(oldest) && [ -n "$start" ]; do
+  chores run --for 1m > /dev/null &
+  chores skip log "$start" >> skips 2> out || has out 'not skipped'
+  wait $!
+done
+cut -d ' ' -f 3 skips | sort - starts > periods
+sort -cu periods
+[ "$(wc -l < periods)" = 100 ] || die "$(wc -l < periods) periods were run or skipped"
+
 # Time spent waiting for the clock's lock comes out of the offer.
 echo true | one_job 1 3s
 flock state/clock sh -c 'touch locked; sleep 5' &
