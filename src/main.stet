@@ -25,6 +25,13 @@ claim before Store.confirm_clock(_, stated) {
   }
 }
 
+// Only a person gives up a period, and only the one that they named.
+claim before skip.give_up(_, job, start, _) {
+  any cli.read<Options>(_, _, _, _, _) returned options {
+    options.action is :skip(name, time) and name == job.name and time == start
+  }
+}
+
 // Only a confirmation removes a refusal.
 claim never uses io.remove except [Store.confirm_clock]
 
@@ -147,6 +154,10 @@ fn confirm_clock(state: Store, stated: Moment) -> Outcome {
 }
 
 fn skip_period(state: Store, jobs_file: Path, name: Str, start: Moment) -> Outcome {
+  // It says that a period is skipped only once it is.
+  claim before Console.print(_) { skip.give_up returned _ }
+  claim if succeeds and result is :fine { skip.give_up returned _ }
+
   setup = load_config(jobs_file)
   job = setup.jobs.first_where(listed => listed.name == name) else fail no_such_job(jobs_file, name)
   period = skip.give_up(state, job, start, setup.longest_shutdown) catch e {
@@ -167,6 +178,9 @@ fn skip_period(state: Store, jobs_file: Path, name: Str, start: Moment) -> Outco
 fn perform(options: Options) -> Outcome {
   // Every action confirms the clock or checks it, or a reboot could pass a jump off as a shutdown.
   claim if succeeds { Store.confirm_clock returned _ or Store.check_clock called }
+
+  // A skip starts no command.
+  claim if options.action is :skip(_, _) { runner.attempt never called }
 
   state = Store { folder: options.state?.path() else "/var/lib/chores" }
   jobs_file: Path = options.jobs?.path() else "/etc/chores.json"

@@ -5,8 +5,8 @@ import io
 import system
 import time
 import ./jobs { Job }
-import ./schedule { Period }
-import ./store { Store }
+import ./schedule { Period, end_of_time }
+import ./store { Claim, Store }
 import ./trust { Allowance, Finding }
 
 pub data ClockInDoubt { finding: Finding }
@@ -36,6 +36,44 @@ pub Refusal is Shown {
 // Gives up the period that starts at `start`, and returns it. That has to be the oldest that the
 // job owes, or going on from its end would leave out those before it.
 pub fn give_up(state: Store, job: Job, start: Moment, longest_shutdown: Allowance) -> Period {
+  // It reads only this job's progress, and only once the job is locked.
+  claim Store.try_claim.calls.size <= 1
+  claim before Store.progress_of(_, name) {
+    name == job.name and Store.try_claim(_, job.name) returned some(_)
+  }
+
+  // It saves only under a clock that's trusted and undisputed, and by which the period has ended.
+  claim before Claim.save(_, saving) {
+    last Store.check_clock returned checked
+      and not checked.is_disputed
+      and checked.judgment is some(judged)
+      and judged.verdict is :trusted
+      and saving.done_until is some(end)
+      and end <= judged.clock
+  }
+
+  // No work is lost but what was named: nothing before `start` is owed, and just one period goes.
+  claim before Claim.save(_, saving) {
+    any Store.progress_of(_, _) returned saved {
+      start == max(saved.done_until else job.schedule.from, job.schedule.from)
+        and saving.turn == saved.turn
+    }
+  }
+
+  claim before Claim.save(_, saving) {
+    saving.done_until is some(end)
+      and start <= end
+      and end - start <= job.schedule.length
+      and if end < end_of_time { start < end and job.schedule.is_boundary(end) }
+  }
+
+  // The period that it returns has been saved, so that a power cut can't bring it back.
+  claim if succeeds {
+    result.start == start
+      and last Claim.save(_, saving) returned _
+      and saving.done_until == result.end
+  }
+
   // This comes first, so that no caller is kept from the job during a wait for the clock's lock.
   finding = state.check_clock(longest_shutdown)
   seen = finding.judgment else fail ClockInDoubt { finding }
