@@ -1,7 +1,7 @@
 # Notes
 
 ## Open questions
-- **Should `skip` take a period while an older one is still owed?** It refuses, and names the oldest. The job couldn't go on with the next period, or release those that wait for it, without passing the older ones (rules 3 and 10). The alternative is to save the skip until the job gets there. That matters most for a `run_once` job with a bad day in the middle of its run, where today the days before it have to be skipped too.
+None.
 
 ## Rules that must always hold
 1. A completed period is never run again, whatever the clock does.
@@ -17,6 +17,7 @@
 11. Waiting never makes a job skip or repeat a period.
 12. `skip` starts no command.
 13. Once `skip` has said that a period is skipped, no command starts for it, even after a power cut. That's the skipped job's command: those that wait for it are released as if it had completed the period.
+14. Only a job's oldest owed period can be skipped.
 
 ## Other rules
 - Nothing runs before the first confirmation.
