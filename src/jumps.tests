@@ -1,6 +1,8 @@
 // What runs when the machine is switched off, and when its clock jumps.
 import server/scenarios { move_clock, run_command, start_command, wait, write_file }
-import ./station { Observer, Work, jobs_file, on_new_station, on_station, one_of_each, reboot }
+import ./station {
+  Observer, Work, jobs_file, on_new_station, on_station, one_of_each, reboot, suspend,
+}
 
 with scenarios, Work = Observer {}
 
@@ -69,6 +71,17 @@ test "after a long shutdown, catch-up and deletion wait for a confirmation" {
     expect run_command("confirm 2027-03-21T09:00:00Z").exit_code == 0
     expect offer(0)[..3]
       == ["prune 03-01T09 03-21T09", "log 03-01T09 03-01T10", "sync 03-01T10 03-21T09"]
+  })
+}
+
+test "after a sleep that seems to last a year, catch-up and deletion wait for a confirmation" {
+  with_nothing_owed(() => {
+    suspend(year)
+    expect offer(3) == ["sync 03-01T09 03-01T10"]
+    expect offer(3).is_empty()
+
+    expect run_command("confirm 2028-02-29T09:00:00Z").exit_code == 0
+    expect offer(0).has("prune 03-01T09 02-29T09")
   })
 }
 

@@ -16,6 +16,8 @@ pub port Work {
   end(job: Str)
   boot(nanoseconds: Int)
   booted_at() -> Int
+  sleep(length: Duration)
+  time_asleep() -> Duration
 }
 
 // Watches the commands from outside the machine, so it forgets nothing in a power cut.
@@ -27,6 +29,8 @@ pub shared type Observer {
   // How many bytes each job prints.
   pub output_sizes: Map<Text, Size> = Map(),
   pub latest_boot: Int = 0,
+  // How long the machine has slept since then.
+  pub slept: Duration = 0s,
 }
 
 pub Observer is Work {
@@ -42,14 +46,17 @@ pub Observer is Work {
 
   fn boot(edit self, nanoseconds: Int) {
     @latest_boot = nanoseconds
+    @slept = 0s
     @running = Set()
   }
 
   fn booted_at(self) -> Int { @latest_boot }
+  fn sleep(edit self, length: Duration) { @slept += length }
+  fn time_asleep(self) -> Duration { @slept }
 }
 
 // A simulated power loss doesn't reset the machine's uptime, as a real one does. So the station
-// notes when it booted, and this takes that off.
+// notes when it booted, and this takes that off. It also adds any sleep, as Linux does.
 type Kernel {}
 
 Kernel is Process {
@@ -57,7 +64,8 @@ Kernel is Process {
   forward program_name, program_path, system, uname, cpu_count, cpus, resource_usage
 
   fn read_clock(self, which: unix.SystemClock) -> Int {
-    Process.read_clock(which) - if which is :since_boot { Work.booted_at() } else { 0 }
+    if which is not :since_boot { return Process.read_clock(which) }
+    Process.read_clock(which) - Work.booted_at() + Work.time_asleep().micros() * 1000
   }
 }
 
@@ -141,6 +149,12 @@ pub fn reboot(clock_change: Duration) {
   Work.boot(main_host().run_function(() => Process.read_clock(:since_boot)))
   move_clock(clock_change)
   write_file(boot_id_file, "re{read_file(boot_id_file) else panic("no boot id")}")
+}
+
+// Suspends the machine, for as long as its hardware clock says on waking.
+pub fn suspend(length: Duration) {
+  Work.sleep(length)
+  move_clock(length)
 }
 
 pub fn one_of_each() -> List<Text> {
