@@ -1,7 +1,7 @@
 // Generated histories of the station, judged by a model of the rules in NOTES.md.
 import time
 import server/scenarios { main_host, move_clock, run_command, start_command, wait, write_file }
-import ./station { Observer, Work, hourly, jobs_file, on_station, reboot }
+import ./station { Observer, Work, hourly, jobs_file, on_station, reboot, suspend }
 
 with scenarios, Work = Observer {}
 
@@ -16,11 +16,18 @@ table Change | by: Duration {
   far_ahead  | 9h
 }
 
+// Two short sleeps add up to more than `longest_shutdown`.
+table Sleep | length: Duration {
+  short     | 4h
+  long      | 9h
+}
+
 type Event =
   | nothing
   | idle
   | set_clock(Change)
   | shutdown(Change)
+  | sleep(Sleep)
   | confirmation
   | refusal
   | fault
@@ -35,6 +42,8 @@ type Model {
   lead: Duration = 0s,
   // How long the machine has been on since its last call.
   unseen: Duration = 0s,
+  // How much of that it has slept through.
+  slept: Duration = 0s,
   is_after_shutdown: Bool = false,
   is_in_doubt: Bool = false,
   is_disputed: Bool = false,
@@ -51,6 +60,7 @@ fn parse_time(text: Str) -> Moment { time.parse(text) else panic("not a time") }
 fn Model.shut_down(edit self, clock_change: Duration) {
   reboot(clock_change)
   @lead += clock_change + replace(edit @unseen, 0s)
+  @slept = 0s
   if not @is_in_doubt { @is_after_shutdown = true }
 }
 
@@ -68,6 +78,11 @@ fn Model.apply(edit self, event: Event) {
       @lead += change.by
     }
     :shutdown(change) => @shut_down(change.by)
+    :sleep(sleep) => {
+      suspend(sleep.length)
+      @unseen += sleep.length
+      @slept += sleep.length
+    }
     :confirmation => {
       expect run_command("confirm {clock()}").exit_code == 0
       @is_disputed = false
@@ -86,7 +101,13 @@ fn Model.apply(edit self, event: Event) {
 
 // Returns whether a caller should trust the clock now, and whether it should find it ahead.
 fn Model.look_at_clock(edit self) -> (Bool, Bool) {
+  if @slept > longest_shutdown {
+    @lead += @slept
+    @is_after_shutdown = false
+  }
+
   @unseen = 0s
+  @slept = 0s
   is_ahead = @lead > if @is_after_shutdown { longest_shutdown } else { 0s }
   is_trusted = @lead >= 0s and not is_ahead
   if is_trusted {
@@ -203,7 +224,9 @@ fn check_history(history: [(Event, Call)]) {
   })
 }
 
-test "the rules hold through any history of shutdowns, jumps and failures" (history: History) {
+test "the rules hold through any history of shutdowns, sleeps, jumps and faults" (
+  history: History,
+) {
   set_time_limit(120s)
   check_history(history)
 }
