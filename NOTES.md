@@ -12,16 +12,19 @@ None.
 6. A caller starts only jobs that fit in what's left of the time it offered.
 7. Once the clock has been found behind or ahead, and until it's trusted again, no lead of over 5 minutes starts a catch-up or deletion job.
 8. After a refused confirmation, no caller's next check lets a catch-up or deletion job start, until a confirmation succeeds.
-9. A shutdown within `longest_shutdown`, from a clock that was trusted and undisputed, needs no confirmation.
+9. A shutdown within `longest_shutdown`, from a clock that was trusted and undisputed, needs no confirmation, unless a long sleep follows it (rule 15).
 10. No command starts for a period unless every job in its `after` has reached that period's end.
 11. Waiting never makes a job skip or repeat a period.
 12. `skip` starts no command.
 13. Once `skip` has said that a period is skipped, no command starts for it, even after a power cut. That's the skipped job's command: those that wait for it are released as if it had completed the period.
 14. Only a job's oldest owed period can be skipped.
+15. A lead that comes from a sleep of over `longest_shutdown` plus 5 minutes starts no catch-up or deletion job until I confirm it.
 
 ## Other rules
 - Nothing runs before the first confirmation.
 - A lead is suspicious if it's over 5 minutes within a boot, or over `longest_shutdown` (3 days unless it's set) on top of that across a shutdown. A wrong date within those, which nothing has put in doubt, is believed.
+- A shutdown and a sleep in the boot after it are each measured against `longest_shutdown` by themselves. If the sleep is too long, the shutdown isn't allowed for either.
+- A record of the time from an older version doesn't say how long the machine had been awake. So the first check in the same boot takes all the time since then for a sleep.
 - An interrupted period, a success that can't be saved and a command that leaves a process running are all tried again. A period is interrupted if its caller gets a signal before it has seen the command exit.
 - A caller's first job may have the whole offer, if it starts within a second. `run` says nothing of a job that doesn't fit, and the report calls it ready.
 - A short offer doesn't shorten the wait for the clock's lock, so `run --for 1s` can take 10 s.
@@ -46,7 +49,7 @@ None.
 - Small steps of the clock add up within a boot, and are a jump once they pass 5 minutes.
 - Time that the machine was on after a boot's last saved check counts as part of the shutdown, and so does a jump in that time. A call with a bad jobs file, an unknown name after `--only` or `skip`, or a full disk saves none.
 - `report` checks the clock as `run` does, and a jump that it sees is remembered. A caller that a signal stops checks it once more, and may wait up to 5 s to do so. It gives up 10 s after the signal, even if cutting a huge log has left no time for that.
-- A refused `confirm` checks the clock too, with no allowance for a shutdown. So if it's a boot's first call, the time switched off counts as a jump, and other jobs go by the counted time.
+- A refused `confirm` checks the clock too, with no allowance for a shutdown. So if it's a boot's first call, the time switched off counts as a jump, and other jobs go by the counted time. It reads the jobs file only to judge a sleep, and if it can't use that file, counts no sleep of over 5 minutes.
 - A refusal is saved even on a full disk, so long as an empty file can be made. If it can't be, `confirm` says that it may hold no jobs.
 - No command starts unless its start can be saved, so a full state disk stops even the jobs that would free it. Nor does it start, and its job fails, if the progress of a job that it waits for can't be synced to the disk.
 - A log is never cut below 1,048,576 bytes, even if the disk is still full. Jobs then stop until someone makes room.

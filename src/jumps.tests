@@ -85,6 +85,32 @@ test "after a sleep that seems to last a year, catch-up and deletion wait for a 
   })
 }
 
+test "time awake needs no confirmation, however long, and nor does a short sleep after it" {
+  with_nothing_owed(() => {
+    if each(false, true) { reboot(1m) }
+    wait(240h, jumps: 1)
+    suspend(72h)
+    expect offer(0).has("prune 03-01T09 03-14T09")
+  })
+}
+
+test "a refused confirmation counts a short sleep, and leaves out a long one" {
+  with_nothing_owed(() => {
+    (length, end) = each((5h, "03-01T14"), (year, "03-01T10"))
+    suspend(length)
+    expect run_command("confirm 2027-03-01T09:00:00Z").exit_code == 1
+    expect offer(3) == ["sync 03-01T09 {end}"]
+  })
+}
+
+test "a refused confirmation that can't use the jobs file counts no sleep" {
+  with_nothing_owed(() => {
+    suspend(5h)
+    expect run_command("--jobs none.json confirm 2027-03-01T09:00:00Z").exit_code == 1
+    expect offer(3) == ["sync 03-01T09 03-01T10"]
+  })
+}
+
 test "the jobs file says how long a shutdown may be" {
   with_nothing_owed(() => {
     // Both shutdowns would get the opposite verdict from the default of 3 days.

@@ -36,8 +36,12 @@ claim before skip.give_up(_, job, start, _) {
 claim never uses io.remove except [Store.confirm_clock]
 
 // Every verdict on the clock goes by the `longest_shutdown` that was read from the jobs file,
-// except that a refused confirmation allows for none.
-claim before trust.Anchor.judge(_, _, longest) {
+// except that a refused confirmation may go without one. It alone allows for no shutdown.
+claim before trust.Anchor.judge(_, _, _, allows_shutdown) {
+  allows_shutdown == not (Store.confirm_clock failed)
+}
+
+claim before trust.Anchor.judge(_, _, longest, _) {
   any config.parse(_) returned setup { longest == setup.longest_shutdown }
     or (longest == 0s and Store.confirm_clock failed)
 }
@@ -136,7 +140,7 @@ fn print_report(state: Store, setup: Config) -> Outcome {
   Outcome.of(owed.finding, owed.has_failures)
 }
 
-fn confirm_clock(state: Store, stated: Moment) -> Outcome {
+fn confirm_clock(state: Store, jobs_file: Path, stated: Moment) -> Outcome {
   state.confirm_clock(stated) catch store.WrongTime(wrong) {
     says = wording.moment(wrong.clock)
     io.print_error("chores: not confirmed, since the clock says {says}. Set it first.")
@@ -144,8 +148,10 @@ fn confirm_clock(state: Store, stated: Moment) -> Outcome {
       io.print_error("chores: the refusal couldn't be saved, so it may hold no jobs: {cause}")
     }
 
-    // This remembers any jump. A person disputes the clock, so no shutdown excuses its lead.
-    _ = state.check_clock(longest_shutdown: 0s)
+    // This remembers any jump. A person disputes the clock, so no shutdown excuses its lead. Only
+    // the jobs file can say that a sleep was short enough to count.
+    longest_shutdown = (load_config(jobs_file).longest_shutdown) catch BadJobs(_) { 0s }
+    _ = state.check_clock(longest_shutdown, allows_shutdown: false)
     return :failed
   }
 
@@ -187,7 +193,7 @@ fn perform(options: Options) -> Outcome {
   match options.action {
     :run(run) => run_jobs(state, jobs_file, run)
     :report => print_report(state, load_config(jobs_file))
-    :confirm(stated) => confirm_clock(state, stated)
+    :confirm(stated) => confirm_clock(state, jobs_file, stated)
     :skip(name, start) => skip_period(state, jobs_file, name, start)
   }
 }

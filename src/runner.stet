@@ -177,7 +177,7 @@ fn attempt(
 ) -> Attempt {
   // The progress is read, and the clock judged, only once the job is locked.
   claim before Store.progress_of(_, _) { Store.try_claim(_, job.name) returned some(_) }
-  claim before Store.check_clock(_, _) { Store.try_claim returned some(_) }
+  claim before Store.check_clock(_, _, _) { Store.try_claim returned some(_) }
 
   // It runs this job's command, at most once, and only after saving that it has started.
   claim shell.run.calls.size <= 1

@@ -69,8 +69,14 @@ Kernel is Process {
   }
 }
 
+Kernel is Clock {
+  forward now, monotonic
+
+  fn monotonic_micros(self) -> Int { Clock.monotonic_micros() - Work.booted_at() / 1000 }
+}
+
 fn chores() -> u8 {
-  with Process = Kernel {} { main.main() }
+  with Process, Clock = Kernel {} { main.main() }
 }
 
 // Turns 2027-03-01T06:00:00Z into 03-01T06.

@@ -42,6 +42,12 @@ test "reads the files that the first version saved" {
     `{"boot_id":"a","uptime":126.508735,"counted":"2027-01-08T05:38:50.334843Z",`
       + `"has_unmeasured_shutdown":true,"has_jumped":true}`
   )
-  next_day = trust.Reading { boot_id: "a", uptime: 3m, clock: Moment.from_seconds(1_799_473_129) }
+  next_day = trust.Reading {
+    boot_id: "a",
+    uptime: 3m,
+    awake: 3m,
+    clock: Moment.from_seconds(1_799_473_129),
+  }
+
   expect anchor.judge(next_day, 72h).verdict == :ahead
 }

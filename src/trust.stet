@@ -2,18 +2,19 @@
 //
 // Uptime can't be set, so the last trusted time plus the uptime since then gives a second clock,
 // the *counted* time. It misses only the time that the machine was off, or on with no caller to
-// note it before a shutdown.
+// note it before a shutdown. But Linux may take the length of a sleep from the hardware clock, so a
+// sleep that's too long to believe is left out too.
 import json { Json }
 import time
 
 // How far the clock may be from the counted time, as after a small correction by NTP.
 pub const tolerance = 5m
 
-// How long a shutdown may seem to have lasted, and still be believed.
+// How long a shutdown or a sleep may seem to have lasted, and still be believed.
 pub type Allowance = Duration where it >= 0s
 
-// What the machine says at one instant.
-pub data Reading { boot_id: Text, uptime: Duration, clock: Moment }
+// What the machine says at one instant. `awake` is the part of the uptime that it didn't sleep.
+pub data Reading { boot_id: Text, uptime: Duration, awake: Duration, clock: Moment }
 
 pub type Verdict = trusted | behind | ahead
 
@@ -33,6 +34,8 @@ pub fn Finding.needs_attention(self) -> Bool { @is_disputed or @judgment?.verdic
 pub type Anchor {
   boot_id: Text,
   uptime: time.Seconds,
+  // Older versions didn't save this, so all the time since their check may have been a sleep.
+  awake: time.Seconds? = none,
   counted: Moment,
   // There has been a shutdown, whose length no trusted clock has told us yet.
   has_unmeasured_shutdown: Bool = false,
@@ -48,44 +51,60 @@ pub Anchor is Json {
 // Trusts the clock, if it agrees with the time that a person has read from another source.
 pub fn confirm(reading: Reading, stated: Moment) -> Anchor? {
   claim (result is not none) == ((reading.clock - stated).abs() <= 5m)
-  claim if result is some(anchor) { counted_time(anchor, reading) == reading.clock }
+  claim if result is some(anchor) { anchor.is_at(reading) and anchor.counted == reading.clock }
 
   if (reading.clock - stated).abs() > tolerance { return none }
-  Anchor { boot_id: reading.boot_id, uptime: reading.uptime, counted: reading.clock }
+  Anchor {
+    boot_id: reading.boot_id,
+    uptime: reading.uptime,
+    awake: reading.awake,
+    counted: reading.clock,
+  }
 }
 
-// Judges a reading, and moves the anchor up to it.
-pub fn Anchor.judge(edit self, reading: Reading, longest_shutdown: Allowance) -> Judgment {
+// Judges a reading, and moves the anchor up to it. `longest_shutdown` limits a sleep too, even if
+// no shutdown is allowed for.
+pub fn Anchor.judge(
+  edit self,
+  reading: Reading,
+  longest_shutdown: Allowance,
+  allows_shutdown: Bool = true,
+) -> Judgment {
   claim result.clock == reading.clock
 
   // A lead over the counted time is a jump, unless a shutdown can explain it.
-  spec lead = reading.clock - counted_time(old self, reading)
+  spec expected = counted_time(old self, reading, longest_shutdown)
+  spec lead = reading.clock - expected
   spec was_on = old (reading.boot_id == @boot_id and not @has_unmeasured_shutdown)
   claim if lead > longest_shutdown + 5m { result.verdict is :ahead }
-  claim if lead > 5m and was_on { result.verdict is :ahead }
+  claim if lead > 5m and (was_on or not allows_shutdown) { result.verdict is :ahead }
   claim if lead < -5m { result.verdict is :behind }
   claim if lead.abs() <= 5m { result.verdict is :trusted }
 
   // A doubted clock never leaks into the counted time, and small steps don't add up unseen.
-  claim if was_on or result.verdict is not :trusted { @counted == counted_time(old self, reading) }
+  claim if was_on or result.verdict is not :trusted { @counted == expected }
 
   // A shutdown's allowance is used up once the clock is trusted.
   claim if result.verdict is :trusted { not @has_unmeasured_shutdown }
 
   // The next count goes on from this one.
-  claim result.counted == @counted and counted_time(self, reading) == @counted
+  claim result.counted == @counted and @is_at(reading)
 
   // A shutdown stays unmeasured only if the clock was doubted. Older versions saved no other sign
   // of waking behind.
   was_trusted = not @is_in_doubt and not @has_unmeasured_shutdown
 
   if reading.boot_id != @boot_id { @has_unmeasured_shutdown = true }
-  @counted = @count_to(reading)
+  (time_on, time_awake) = @time_until(reading)
+  has_overslept = time_on - time_awake > longest_shutdown + tolerance
+  @counted += if has_overslept { time_awake } else { time_on }
   @boot_id = reading.boot_id
   @uptime = reading.uptime
+  @awake = reading.awake
 
-  // Once the clock is in doubt, no shutdown can explain a lead.
-  allowance = if was_trusted and @has_unmeasured_shutdown { longest_shutdown } else { 0s }
+  // Once the clock is in doubt, or has been through such a sleep, no shutdown can explain a lead.
+  is_excused = allows_shutdown and was_trusted and not has_overslept
+  allowance = if is_excused and @has_unmeasured_shutdown { longest_shutdown } else { 0s }
   verdict = verdict_on(reading.clock - @counted, allowance)
   @is_in_doubt = verdict is not :trusted
   if verdict is :trusted and @has_unmeasured_shutdown {
@@ -96,46 +115,70 @@ pub fn Anchor.judge(edit self, reading: Reading, longest_shutdown: Allowance) ->
   Judgment { verdict, clock: reading.clock, counted: @counted }
 }
 
-fn Anchor.count_to(self, reading: Reading) -> Moment {
-  @counted + if reading.boot_id == @boot_id { reading.uptime - @uptime } else { reading.uptime }
+// Returns how long the machine is known to have been on since the anchor, and how long awake.
+fn Anchor.time_until(self, reading: Reading) -> (Duration, Duration) {
+  if reading.boot_id != @boot_id { return (reading.uptime, reading.awake) }
+  (reading.uptime - @uptime, reading.awake - (@awake else reading.awake))
 }
 
 fn verdict_on(lead: Duration, allowance: Duration) -> Verdict {
   if lead > allowance + tolerance { :ahead } else if lead < -tolerance { :behind } else { :trusted }
 }
 
-// The last counted time, plus the time that the machine is known to have been on since. The claims
-// use this and not `count_to`, so that a slip there can't change what they say.
-spec fn counted_time(anchor: Anchor, reading: Reading) -> Moment {
-  already_counted = if reading.boot_id == anchor.boot_id { anchor.uptime } else { 0s }
-  anchor.counted + (reading.uptime - already_counted)
+// The last counted time, plus the time that the machine is known to have been on since, without a
+// sleep of over `longest` plus 5 minutes. The claims use this and not `time_until`, so that a slip
+// there can't change what they say.
+spec fn counted_time(anchor: Anchor, reading: Reading, longest: Allowance) -> Moment {
+  is_same_boot = reading.boot_id == anchor.boot_id
+  on = reading.uptime - if is_same_boot { anchor.uptime } else { 0s }
+  awake = reading.awake - if is_same_boot { anchor.awake else reading.awake } else { 0s }
+  anchor.counted + if on - awake > longest + 5m { awake } else { on }
 }
 
-pub spec fn judged(start: Anchor, reading: Reading, longest: Allowance) -> (Anchor, Judgment) {
+spec fn Anchor.is_at(self, reading: Reading) -> Bool {
+  @boot_id == reading.boot_id and @uptime == reading.uptime and @awake == reading.awake
+}
+
+pub spec fn judged(
+  start: Anchor,
+  reading: Reading,
+  longest: Allowance,
+  allows_shutdown: Bool,
+) -> (Anchor, Judgment) {
   var anchor = start
-  judgment = anchor.judge(reading, longest)
+  judgment = anchor.judge(reading, longest, allows_shutdown)
   (anchor, judgment)
 }
 
 // Linux can't report anything near these limits, beyond which a sum of times would be clamped.
 spec fn is_possible(reading: Reading) -> Bool {
   year = 24h * 365
-  0s <= reading.uptime <= year * 1000 and (reading.clock - Moment.epoch()).abs() <= year * 10_000
+  0s <= reading.awake <= reading.uptime <= year * 1000
+    and (reading.clock - Moment.epoch()).abs() <= year * 10_000
 }
 
-// This lemma and the next say what a jump is from the machine's readings alone, with no count.
-// Within a boot, the clock has to keep pace with uptime, whatever another caller saw in between.
+// The time that the machine has slept between two readings, as far as the later one's boot knows.
+spec fn time_asleep(first: Reading, next: Reading) -> Duration {
+  before = if first.boot_id == next.boot_id { first.uptime - first.awake } else { 0s }
+  (next.uptime - next.awake) - before
+}
+
+// This lemma and the next two say what a jump is from the machine's readings alone, with no count.
+// Within a boot, the clock has to keep pace with uptime, whatever another caller saw in between,
+// however long it's awake, and through any sleep of a believable length.
 pub proof fn a_jump_within_a_boot(
   first: Reading,
   between: Reading,
   last: Reading,
   longest: Allowance,
+  allows_shutdown: Bool,
 ) {
   require is_possible(first), is_possible(between), is_possible(last)
   require first.boot_id == between.boot_id, between.boot_id == last.boot_id
+  require time_asleep(first, between) <= longest + 5m, time_asleep(between, last) <= longest + 5m
   claim if confirm(first, first.clock) is some(confirmed) {
-    (anchor, _) = judged(confirmed, between, longest)
-    (_, seen) = judged(anchor, last, longest)
+    (anchor, _) = judged(confirmed, between, longest, allows_shutdown)
+    (_, seen) = judged(anchor, last, longest, allows_shutdown)
     gain = (last.clock - first.clock) - (last.uptime - first.uptime)
     (seen.verdict is :ahead) == (gain > 5m) and (seen.verdict is :behind) == (gain < -5m)
   }
@@ -144,34 +187,61 @@ pub proof fn a_jump_within_a_boot(
 // Across a shutdown, what matters is how long the machine seems to have been off.
 pub proof fn a_jump_across_a_shutdown(first: Reading, next: Reading, longest: Allowance) {
   require is_possible(first), is_possible(next), first.boot_id != next.boot_id
+  require time_asleep(first, next) <= longest + 5m
   claim if confirm(first, first.clock) is some(confirmed) {
-    (_, seen) = judged(confirmed, next, longest)
+    (_, seen) = judged(confirmed, next, longest, true)
     time_off = (next.clock - next.uptime) - first.clock
     (seen.verdict is :ahead) == (time_off > longest + 5m)
       and (seen.verdict is :behind) == (time_off < -5m)
   }
 }
 
-// Once the clock is trusted, nothing from before is held against it: a shutdown of a believable
-// length needs no confirmation.
-pub proof fn a_jump_is_forgotten(start: Anchor, first: Reading, next: Reading, longest: Allowance) {
+// A longer sleep explains nothing, and nor does a shutdown before it. The clock is ahead if it has
+// gained on the time awake. The earlier check may have found anything.
+pub proof fn a_jump_in_a_long_sleep(
+  start: Anchor,
+  first: Reading,
+  next: Reading,
+  longest: Allowance,
+  allows_shutdown: Bool,
+) {
+  require is_possible(first), is_possible(next), time_asleep(first, next) > longest + 5m
   claim {
-    (anchor, before) = judged(start, first, longest)
-    (_, after) = judged(anchor, next, longest)
-    time_off = next.clock - counted_time(anchor, next)
-    is_ordinary = next.boot_id != first.boot_id and 0s <= time_off <= longest
+    (anchor, before) = judged(start, first, longest, allows_shutdown)
+    (_, seen) = judged(anchor, next, longest, true)
+    awake = next.awake - if first.boot_id == next.boot_id { first.awake } else { 0s }
+    (seen.verdict is :ahead) == (next.clock - before.counted - awake > 5m)
+  }
+}
+
+// Once the clock is trusted, nothing from before is held against it: a shutdown of a believable
+// length needs no confirmation, unless a long sleep follows it.
+pub proof fn a_jump_is_forgotten(
+  start: Anchor,
+  first: Reading,
+  next: Reading,
+  longest: Allowance,
+  allows_shutdown: Bool,
+) {
+  claim {
+    (anchor, before) = judged(start, first, longest, allows_shutdown)
+    (_, after) = judged(anchor, next, longest, true)
+    time_off = next.clock - counted_time(anchor, next, longest)
+    is_ordinary = next.boot_id != first.boot_id
+      and 0s <= time_off <= longest
+      and time_asleep(first, next) <= longest + 5m
     if before.verdict is :trusted and is_ordinary { after.verdict is :trusted }
   }
 }
 
 // Until one of these checks finds the clock within 5 minutes of the counted time, each finds it
 // ahead or behind, however long a shutdown it would allow.
-spec fn stays_in_doubt(anchor: Anchor, checks: [(Reading, Allowance)]) -> Bool {
-  (reading, longest) = checks.first() else return true
-  lead = reading.clock - counted_time(anchor, reading)
+spec fn stays_in_doubt(anchor: Anchor, checks: [(Reading, Allowance, Bool)]) -> Bool {
+  (reading, longest, allows_shutdown) = checks.first() else return true
+  lead = reading.clock - counted_time(anchor, reading, longest)
   if lead.abs() <= 5m { return true }
 
-  (next, seen) = judged(anchor, reading, longest)
+  (next, seen) = judged(anchor, reading, longest, allows_shutdown)
   is_doubted = if lead > 5m { seen.verdict is :ahead } else { seen.verdict is :behind }
   is_doubted and stays_in_doubt(next, checks[1..])
 }
@@ -182,14 +252,21 @@ pub proof fn a_doubt_stands(
   start: Anchor,
   first: Reading,
   longest: Allowance,
-  later: [(Reading, Allowance)],
+  allows_shutdown: Bool,
+  later: [(Reading, Allowance, Bool)],
 ) {
   claim {
-    (anchor, seen) = judged(start, first, longest)
+    (anchor, seen) = judged(start, first, longest, allows_shutdown)
     if seen.verdict is not :trusted { stays_in_doubt(anchor, later) }
   }
 
-  if later.first() is some((next, allowed)) {
-    a_doubt_stands(judged(start, first, longest).0, next, allowed, later[1..])
+  if later.first() is some((next, allowed, allows)) {
+    a_doubt_stands(
+      judged(start, first, longest, allows_shutdown).0,
+      next,
+      allowed,
+      allows,
+      later[1..],
+    )
   }
 }

@@ -2,14 +2,25 @@ const day = 24h
 const start = Moment.from_seconds(1_800_000_000)
 
 // The clock was confirmed at `start`, an hour into boot "a".
-fn confirmed() -> Anchor { Anchor { boot_id: "a", uptime: 1h, counted: start } }
+fn confirmed() -> Anchor {
+  Anchor { boot_id: "a", uptime: 1h, awake: 1h, counted: start }
+}
 
-fn Anchor.sees(edit self, boot_id: Str, uptime: Duration, since_start: Duration) -> Verdict {
-  @judge(Reading { boot_id, uptime, clock: start + since_start }, day * 3).verdict
+fn Anchor.sees(
+  edit self,
+  boot_id: Str,
+  uptime: Duration,
+  since_start: Duration,
+  asleep: Duration = 0s,
+) -> Verdict {
+  @judge(
+    Reading { boot_id, uptime, awake: uptime - asleep, clock: start + since_start },
+    day * 3,
+  ).verdict
 }
 
 test "a confirmation has to agree with the clock" {
-  reading = Reading { boot_id: "a", uptime: 1h, clock: start }
+  reading = Reading { boot_id: "a", uptime: 1h, awake: 1h, clock: start }
   expect confirm(reading, start + each(-5m, 0s, 5m)) == confirmed()
   expect confirm(reading, start + each(-301s, 301s)) is none
 }
@@ -77,4 +88,30 @@ test "uptime is counted across boots while the clock is wrong" {
   var anchor = confirmed()
   for boot_id in ["b", "c", "d"] { expect anchor.sees(boot_id, 2h, day * -9000) == :behind }
   expect anchor.counted == start + 6h
+}
+
+test "a sleep counts up to the longest shutdown plus 5 minutes, before or after a reboot" {
+  var anchor = confirmed()
+  (boot_id, awake) = each(("a", 1h), ("b", 0s))
+  (asleep, expected) = each((day * 3 + 5m, Verdict.trusted), (day * 3 + 5m + 1us, Verdict.ahead))
+  expect anchor.sees(boot_id, awake + asleep, asleep, asleep) == expected
+  expect anchor.counted == if expected is :trusted { start + asleep } else { start }
+}
+
+test "a short sleep excuses no other lead, and isn't added to those after the check" {
+  var anchor = confirmed()
+  expect anchor.sees("a", day * 2 + 1h, day * 2, asleep: day * 2) == :trusted
+  expect anchor.sees("a", day * 4 + 1h, day * 4, asleep: day * 4) == :trusted
+  expect anchor.sees("a", day * 5 + 1h, day * 5 + 301s, asleep: day * 5) == :ahead
+}
+
+test "no shutdown explains what's left of a long sleep's lead" {
+  var anchor = confirmed()
+  expect anchor.sees("b", day * 4, day * 2, asleep: day * 4) == :ahead
+}
+
+test "a record that doesn't say how long the machine was awake takes it all for a sleep" {
+  var anchor = Anchor { ..confirmed(), awake: none }
+  (later, expected) = each((day * 3, Verdict.trusted), (day * 4, Verdict.ahead))
+  expect anchor.sees("a", 1h + later, later) == expected
 }
