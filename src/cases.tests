@@ -1,4 +1,4 @@
-// The owner's cases for jobs that wait, and for `skip`. Each period is 20 years long.
+// The owner's cases. Each period is 20 years long.
 import server/scenarios { CommandResult, move_clock, run_command, start_command, wait, write_file }
 import ./station { Observer, Work, hourly, on_station, waiting }
 
@@ -139,5 +139,37 @@ test "the middle of a period, a misspelled job and a jump each stop a skip" {
     expect_refusal("skip sumary 1980-01-01T00:00:00Z", 2, "sumary")
     move_clock(5h)
     expect_refusal("skip summary 1980-01-01T00:00:00Z", 3, "confirm")
+  })
+}
+
+fn with_summary_done_until(done_until: Str, scene: fn()) {
+  on_station([job("summary"), once("prune", ["summary"]), once("beacon")], () => {
+    write_file(
+      "/var/lib/chores/jobs/summary/progress.json",
+      `{"status": "idle", "attempts": 0, "turn": 1, "done_until": ` + done_until + "}",
+    )
+    scene()
+  })
+}
+
+test "a job with a number in `done_until` runs nothing, releases nothing and can't be skipped" {
+  with_summary_done_until(each("946684800", "946684800000", "1799366400", "0", "-1.5e3"), () => {
+    outcome = run_command("run --for 1m")
+    expect outcome.exit_code == 1 and outcome.stderr.contains("damaged")
+    expect outcome.stdout == done("beacon", 1980, 2020)
+    expect_refusal("skip summary 1980-01-01T00:00:00Z", 1, "not skipped")
+  })
+}
+
+test "a time in `done_until` is believed, and null starts the job at `from`" {
+  (done_until, first) = each((`"2000-01-01T00:00:00Z"`, 2000), ("null", 1980))
+  with_summary_done_until(done_until, () => {
+    again = if first == 1980 { done("summary", 1980, 2000) } else { "" }
+    expect run_command("run --for 1m") == CommandResult {
+      stdout: done("beacon", 1980, 2020)
+        + again
+        + done("summary", 2000, 2020)
+        + done("prune", 1980, 2020),
+    }
   })
 }
