@@ -19,6 +19,7 @@ None.
 13. Once `skip` has said that a period is skipped, no command starts for it, even after a power cut. That's the skipped job's command: those that wait for it are released as if it had completed the period.
 14. Only a job's oldest owed period can be skipped.
 15. A lead that comes from a sleep of over `longest_shutdown` plus 5 minutes starts no catch-up or deletion job until I confirm it.
+16. A job with a number in `done_until` runs nothing and releases nothing.
 
 ## Other rules
 - Nothing runs before the first confirmation.
@@ -54,6 +55,6 @@ None.
 - No command starts unless its start can be saved, so a full state disk stops even the jobs that would free it. Nor does it start, and its job fails, if the progress of a job that it waits for can't be synced to the disk.
 - A log is never cut below 1,048,576 bytes, even if the disk is still full. Jobs then stop until someone makes room.
 - `run` mentions a log that can't be cut, but that doesn't change its exit code.
-- A job whose progress is damaged doesn't run until the file is mended or removed. A damaged record of the time stops every job until the next confirmation.
+- A job whose progress is damaged doesn't run until the file is mended or removed. A damaged record of the time stops every job until the next confirmation, and a number for its time is damage too.
 - Progress goes by a job's name, so a renamed job starts again at `from`. After a change of `from` or `period`, one short period may join the old schedule to the new.
 - Periods have a fixed length, so a day is always 24 hours, and there are no calendar months.

@@ -247,7 +247,8 @@ test "a jump during a command is remembered by a caller that a shutdown stops" {
 
 test "a damaged record of the time stops everything, until a confirmation replaces it" {
   on_station(one_of_each(), () => {
-    write_file("/var/lib/chores/clock/anchor.json", "")
+    damaged = each("", `{"boot_id": "earlier", "uptime": 60, "counted": 1803891600}`)
+    write_file("/var/lib/chores/clock/anchor.json", damaged)
     expect offer(1).is_empty()
     expect run_command("confirm 2027-03-01T09:00:00Z").exit_code == 0
     expect offer(0).size == 5

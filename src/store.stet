@@ -118,7 +118,7 @@ fn ClockLock.save(self, anchor: Anchor) {
 pub fn Store.progress_of(self, job: Str) -> Progress {
   // A job starts afresh only if its file is missing, and not if it's damaged or can't be read.
   claim if succeeds {
-    (last io.read returned contents and json.decode_saved<Progress>(contents) == result)
+    (last io.read returned contents and json.decode_strict<Progress>(contents) == result)
       or (any io.read(_, _) failed problem { problem.reason is :missing }
         and result.done_until is none)
   }
@@ -192,8 +192,9 @@ spec fn is_saved<T: Json>(value: T) -> Bool {
   last io.save(_, contents, is_durable) returned _ and is_durable and json.spells(contents, value)
 }
 
-// A damaged file mustn't pass for a missing one, or its job would start over.
+// A damaged file mustn't pass for a missing one, or its job would start over. `decode_saved`
+// wouldn't do, since it takes a number for a time.
 fn load<T: Json + Owned>(file: Path) -> T? {
   contents = io.read(file) catch io.Error { reason: :missing, .. } { return none }
-  json.decode_saved<T>(contents) catch reason { fail Damaged { file: file.display(), reason } }
+  json.decode_strict<T>(contents) catch reason { fail Damaged { file: file.display(), reason } }
 }

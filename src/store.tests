@@ -32,13 +32,13 @@ test "damaged progress isn't taken for a new job" {
 }
 
 test "reads the files that the first version saved" {
-  record = json.decode_saved<Progress>(
+  record = json.decode_strict<Progress>(
     `{"done_until":"2027-01-08T05:38:49.000Z","status":"idle","attempts":0,"turn":3}`
   )
   expect record.done_until == Moment.from_seconds(1_799_386_729) and record.turn == 3
 
   // This was saved on waking far ahead, and its jump still stands.
-  var anchor = json.decode_saved<Anchor>(
+  var anchor = json.decode_strict<Anchor>(
     `{"boot_id":"a","uptime":126.508735,"counted":"2027-01-08T05:38:50.334843Z",`
       + `"has_unmeasured_shutdown":true,"has_jumped":true}`
   )
