@@ -1,0 +1,50 @@
+#!/bin/sh
+# Calls from scripts that a real terminal suspends.
+set -e
+. "$(dirname "$0")/helpers.sh"
+
+# Enters `sh wake.sh &` in an interactive bash, which stays until `log_out`.
+wake_in_terminal() {
+  rm -f leave
+  cat > login.sh <<'END'
+sh wake.sh &
+echo $! > waker
+for _ in $(seq 600); do [ -e leave ] || sleep 0.1; done
+kill -s KILL %1
+END
+  SHELL=/bin/sh script -qc 'bash --norc -ic ". ./login.sh"' /dev/null < /dev/null > screen &
+}
+
+log_out() { touch leave; wait; }
+trap log_out EXIT
+
+is_suspended() { grep -q '^State:.T' "/proc/$1/status"; }
+
+# The command is stopped at its limit, and the next caller gets the job, while wake.sh is suspended.
+check_time_limit() {
+  one_job 1 2s <<'END'
+touch "$HERE/started"
+sleep 8
+touch "$HERE/finished"
+END
+  rm -f started
+  wake_in_terminal
+  await test -e started
+  flock -w 7 state/jobs/log true || die "the job is still locked, after: $(cat wake.sh)"
+  is_suspended "$(cat waker)" || die "wake.sh wasn't suspended"
+  [ ! -e finished ] || die "the command ran to its end"
+  exits 0 chores report
+  has out 'ready; attempt 1 was stopped at its time limit'
+
+  echo true > job.sh
+  exits 0 chores run --for 3s
+  has out 'log: done'
+  log_out
+}
+
+cat > wake.sh <<'END'
+"$PROGRAM" --jobs jobs.json --state state run --for 3s &
+until [ -e started ]; do sleep 0.1; done
+read answer
+END
+check_time_limit
