@@ -66,33 +66,41 @@ wait
 exits 0 chores run --for 1m
 has out 'log: done'
 
-# Ctrl-Z doesn't suspend a caller that holds a job.
-rm -f worker
-one_job 1 1m <<'END'
+# Linux drops a terminal's stop signals in an orphaned process group, and timeout makes one that
+# isn't.
+start_caller() {
+  rm -f caller
+  timeout -s KILL 20 sh -c 'echo $$ > caller; exec "$@"' sh \
+    "$PROGRAM" --jobs jobs.json --state state "$@" > out 9<&- &
+  await test -s caller
+}
+
+# A caller that's waiting for the clock's lock sleeps about every millisecond.
+is_waiting() { awk '/^voluntary_ctxt_switches/ { exit $2 < 200 }' "/proc/$1/status"; }
+
+# No signal that a terminal can suspend with stops a caller that holds a job.
+for signal in TSTP TTIN TTOU; do
+  rm -f worker go
+  one_job 2 1m <<'END'
 echo $$ > "$HERE/worker"
 until [ -e "$HERE/go" ]; do sleep 0.1; done
 END
-"$PROGRAM" --jobs jobs.json --state state run --for 2m > out &
-caller=$!
-await test -s worker
-kill -s TSTP $caller
-touch go
-await test -s out
-wait $caller
+  start_caller run --for 1m
+  await test -s worker
+  kill -s $signal "$(cat caller)"
+  touch go
+  wait $! || die "a caller with a job didn't finish after SIG$signal"
+  has out 'log: done'
 
-# Nor any caller that uses the clock's lock. Suspended with that, it would stop every job.
-# One that's waiting for the lock sleeps about every millisecond.
-is_waiting() { awk '/^voluntary_ctxt_switches/ { exit $2 < 200 }' "/proc/$1/status"; }
-for action in report "confirm $(utc now)" "run --for 0s"; do
-  exec 9< state/clock
-  flock 9
-  # Linux drops SIGTSTP in an orphaned process group, and timeout makes one that isn't.
-  rm -f caller
-  timeout -s KILL 20 sh -c 'echo $$ > caller; exec "$@"' sh \
-    "$PROGRAM" --jobs jobs.json --state state $action > out 9<&- &
-  await test -s caller
-  await is_waiting "$(cat caller)"
-  kill -s TSTP "$(cat caller)"
-  exec 9<&-
-  wait $! || die "$action didn't finish after Ctrl-Z"
+  # Nor any caller that uses the clock's lock. Suspended with that, it would stop every job.
+  start=$(oldest)
+  for action in report "confirm $(utc now)" "run --for 0s" "skip log $start"; do
+    exec 9< state/clock
+    flock 9
+    start_caller $action
+    await is_waiting "$(cat caller)"
+    kill -s $signal "$(cat caller)"
+    exec 9<&-
+    wait $! || die "$action didn't finish after SIG$signal"
+  done
 done
