@@ -119,6 +119,14 @@ test "after a kill, a power cut or a bad disk, a refusal that was announced stil
   })
 }
 
+test "a write that fails can't part a refusal from the warning that it wasn't saved" {
+  on_station(one_of_each(), () => {
+    main_host().edit_disk(disk => { disk.denied = ["/var/lib/chores/clock/refused"] })
+    told = simulate(only: [:error], () => run_command("confirm 2026-01-02T00:00:00Z")).stderr
+    expect told.contains("not confirmed") == told.contains("couldn't be saved")
+  })
+}
+
 test "a time that can't be read holds nothing" {
   on_station(one_of_each(), () => {
     reboot(1h)
