@@ -143,10 +143,13 @@ fn print_report(state: Store, setup: Config) -> Outcome {
 fn confirm_clock(state: Store, jobs_file: Path, stated: Moment) -> Outcome {
   state.confirm_clock(stated) catch store.WrongTime(wrong) {
     says = wording.moment(wrong.clock)
-    io.print_error("chores: not confirmed, since the clock says {says}. Set it first.")
+    var message = "chores: not confirmed, since the clock says {says}. Set it first."
     if wrong.unsaved is some(cause) {
-      io.print_error("chores: the refusal couldn't be saved, so it may hold no jobs: {cause}")
+      message.add("\nchores: the refusal couldn't be saved, so it may hold no jobs: {cause}")
     }
+
+    // It's one write, so that the warning can't be lost by itself.
+    io.print_error(message)
 
     // This remembers any jump. A person disputes the clock, so no shutdown excuses its lead. Only
     // the jobs file can say that a sleep was short enough to count.
