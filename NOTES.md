@@ -46,6 +46,7 @@ None.
 - A command that's stopped gets SIGTERM, and SIGKILL 2 s later. That, saving state, and waiting up to 10 s at a time for the clock's lock can take a caller past its offer.
 - A command fails if processes that it started are still running a second after it exits. They're killed.
 - Ctrl-C, SIGTERM, SIGHUP and a caller's death all stop its command. Chores ignores Ctrl-Z.
+- Chores sets `CHORES_RESTARTED` when it starts itself again, and doesn't do so if that's already set. Commands don't get it.
 - A jump doesn't stop a command that's already running.
 - Small steps of the clock add up within a boot, and are a jump once they pass 5 minutes.
 - Time that the machine was on after a boot's last saved check counts as part of the shutdown, and so does a jump in that time. A call with a bad jobs file, an unknown name after `--only` or `skip`, or a full disk saves none.

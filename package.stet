@@ -4,6 +4,6 @@ stet 55 sha384:26ddffcae810c9e652173bd82c143449b901fbec22662ef3d37be99e9c436ea6b
 limits src/main.stet
   may read /proc/sys/kernel/random/boot_id, $--jobs or /etc/chores.json
   may edit $--state or /var/lib/chores
-  may run /bin/sh -c *
-  only src/shell may use programs, exec.any_program, exec.any_input
+  may run /bin/sh -c *, /usr/bin/env --block-signal=TTIN --block-signal=TTOU *
+  only src/shell, src/restart may use programs, exec.any_program, exec.any_input
   only src/store may use files except files.read

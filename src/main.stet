@@ -5,14 +5,17 @@ import sockets
 import ./config { Config }
 import ./order
 import ./report
+import ./restart
 import ./runner
+import ./shell
 import ./skip
 import ./store { Store }
 import ./trust { Finding }
 import ./wording
 
 // There's no way round the claims of `runner.attempt` and `skip.give_up`.
-claim never uses programs except [runner.attempt]
+claim never uses programs except [runner.attempt, restart.with_stop_signals_blocked]
+claim never uses shell.run except [runner.attempt]
 claim never uses store.Claim.save except [runner.attempt, skip.give_up]
 
 // Only a check or a confirmation changes the record of the time, and only a person confirms.
@@ -203,6 +206,7 @@ fn perform(options: Options) -> Outcome {
 
 pub fn main() -> u8 {
   options = cli.read<Options>("chores") catch e { return cli.report(e) }
+  restart.with_stop_signals_blocked()
 
   // Ctrl-Z is ignored, since a suspended caller would keep the clock or a job locked.
   outcome = sockets.receive_signals([:tstp], _ => perform(options)) catch e {

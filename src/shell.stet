@@ -2,6 +2,7 @@
 import exec
 import time
 import ./jobs { Job }
+import ./restart
 import ./schedule { Period }
 import ./store { Claim }
 
@@ -29,6 +30,7 @@ pub fn run(job: Job, period: Period, held: Claim) -> Ending {
     input_permit: exec.any_input(),
     parent_death_signal: :term,
     ends_group: :after(grace),
+    settings: [exec.unset(restart.marker)],
     env: [
       exec.Variable { name: "CHORE_NAME", value: job.name },
       exec.Variable { name: "CHORE_START", value: time.Timestamp.of(period.start).text() },

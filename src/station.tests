@@ -61,7 +61,10 @@ type Kernel {}
 
 Kernel is Process {
   forward pid, user, group, identity, groups, is_alive, resource_limit, priority, host_name
-  forward program_name, program_path, system, uname, cpu_count, cpus, resource_usage
+  forward program_name, system, uname, cpu_count, cpus, resource_usage
+
+  // So chores doesn't start itself again. The scripts in test/ try that.
+  fn program_path(self) -> Process.program_path { :failed(:missing) }
 
   fn read_clock(self, which: unix.SystemClock) -> Int {
     if which is not :since_boot { return Process.read_clock(which) }

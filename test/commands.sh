@@ -45,3 +45,21 @@ exits 1 chores run --for 2m
 made_at() { date -r "state/jobs/log/work/$1" +%s%3N; }
 waited=$(($(made_at warned) - $(made_at exited)))
 [ $waited -ge 990 ] || die "a leftover process was stopped after $waited ms"
+
+# Starting again through env leaves no trace in a command's signals or variables.
+echo 'grep -q "SigBlk:.0*$" /proc/self/status && ! env | grep CHORES_' | one_job 1 1m
+exits 0 chores run --for 2m
+
+# It keeps the caller's descriptors, and arguments that aren't UTF-8.
+odd=$(printf 'state \377')
+echo true | one_job 1 1m
+mv state "$odd"
+exits 0 "$PROGRAM" --jobs /dev/fd/7 --state "$odd" run --for 2m 7< jobs.json
+has out 'log: done'
+
+# If env can't start the program, as when its path looks like a variable, chores goes on as it is.
+mkdir a=b
+cp "$PROGRAM" a=b/chores
+echo true | one_job 1 1m
+exits 0 a=b/chores --jobs jobs.json --state state run --for 2m
+has out 'log: done'

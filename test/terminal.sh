@@ -42,9 +42,35 @@ END
   log_out
 }
 
-cat > wake.sh <<'END'
-"$PROGRAM" --jobs jobs.json --state state run --for 3s &
+# write_wake_script LAUNCHER ACTION: wake.sh calls chores, and acts once the command has started.
+write_wake_script() {
+  cat > wake.sh <<END
+$1 "$PROGRAM" --jobs jobs.json --state state run --for 3s &
 until [ -e started ]; do sleep 0.1; done
-read answer
+$2
 END
+}
+
+for action in 'read answer' 'stty -echo'; do
+  write_wake_script '' "$action"
+  check_time_limit
+done
+
+# No program can keep SIGSTOP off, so README.md advises a session of its own.
+write_wake_script setsid 'kill -s STOP 0'
 check_time_limit
+
+# That also helps where env can't block the terminal's signals.
+write_wake_script 'CHORES_RESTARTED=1 setsid' 'read answer'
+check_time_limit
+
+# A command still can't use its caller's terminal.
+echo '"$PROGRAM" --jobs jobs.json --state state run --for 3s 2> out; touch ended' > wake.sh
+for action in 'read answer' 'stty -echo'; do
+  echo "$action < /dev/tty" | one_job 1 2s
+  rm -f ended
+  wake_in_terminal
+  await test -e ended
+  has out 'it needed the terminal'
+  log_out
+done
