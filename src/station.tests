@@ -24,6 +24,8 @@ pub port Work {
 pub shared type Observer {
   pub runs: List<Text> = [],
   pub running: Set<Text> = Set(),
+  // For each run, the jobs that were running when it began.
+  pub runs_beside: List<Set<Text>> = [],
   pub has_overlap: Bool = false,
   pub broken: Set<Text> = Set(),
   // How many bytes each job prints.
@@ -36,6 +38,7 @@ pub shared type Observer {
 pub Observer is Work {
   fn begin(edit self, job: Str, period: Str) -> Bool {
     @runs.push("{job} {period}")
+    @runs_beside.push(@running)
     if not @running.add(job) { @has_overlap = true }
     not @broken.has(job)
   }

@@ -21,3 +21,38 @@ test "after two callers overlap, the job that was started longer ago goes first"
     expect started().join(" ") == "slow b c b c b c"
   })
 }
+
+type Steps = Int where 0 <= it <= 16
+
+// A caller comes this long after the one before, in steps of 5 s, and offers this much over 16 s.
+data Caller { delay: Steps, offer: Steps }
+type Callers = List<Caller> where it.size <= 3
+
+fn check_turns(callers: [Caller]) {
+  names: List<Text> = ["a", "b", "c"]
+  on_station([backlog("slow", "70s")] + names.map(name => backlog(name)), () => {
+    var processes = List.filled_by(1, _ => start_command("run --for 112s"))
+    for caller in callers {
+      // The odd second keeps any two from starting a job at the same instant.
+      wait(5s * caller.delay + 1s)
+      processes.push(start_command("run --for {16s + 5s * caller.offer}"))
+    }
+
+    for process in processes { expect process.wait_for_exit(5m) == 0 }
+    expect run_command("run --for 36s").exit_code == 0
+
+    // Of the jobs that fit every offer, it's always the free one that was started longest ago.
+    var queue = copy names
+    for at, name in started() {
+      if name == "slow" { continue }
+      expect queue.first_where(other => not Work.runs_beside[at].has(other)) == name
+      queue.retain(other => other != name)
+      queue.push(name)
+    }
+  })
+}
+
+test "however callers overlap, each starts the job that has waited longest" (callers: Callers) {
+  set_time_limit(120s)
+  check_turns(callers)
+}
