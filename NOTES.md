@@ -29,13 +29,13 @@ None.
 - An interrupted period, a success that can't be saved and a command that leaves a process running are all tried again. A period is interrupted if its caller gets a signal before it has seen the command exit.
 - A caller's first job may have the whole offer, if it starts within a second. `run` says nothing of a job that doesn't fit, and the report calls it ready.
 - A short offer doesn't shorten the wait for the clock's lock, so `run --for 1s` can take 10 s.
-- Jobs that may start take turns in rounds, one period each, starting with the one that was started longest ago. One that's released during a round joins the next. Runs under `--only` count as turns too.
+- Jobs that may start take turns in rounds, one period each, starting with the one that was started longest ago. One that's released during a round, or that another caller starts during it, joins the next. Runs under `--only` count as turns too.
 - A run is partial only if the jobs in its `after` cut it short, and not if the clock does. Partial runs take turns among themselves, and after each the caller looks for other work again.
 - A partial run never goes ahead of other work. So while a backlog or a failing job uses up every offer, a job that could only run in part doesn't run at all.
 - A period that was completed early, while the clock was ahead, releases other jobs like any other.
 - Only the jobs that `after` names are looked at. One that's held or failing still releases the periods that it has already reached.
 - A mistake in any job's `after` stops `run --only` too.
-- `turn` and `attempts` stop growing at 2^56, which only an edited progress.json reaches. Jobs whose turns have got there go in the order of the jobs file.
+- `turn` and `attempts` stop growing at 2^56, which only an edited progress.json reaches. Jobs whose turns have got there go in the order of the jobs file, until their progress is mended and clock/turn is removed.
 - A caller passes over a job that another holds, and leaves when there's nothing more that it can start. `report` holds an interrupted job for an instant, to see whether it's running.
 - `skip` holds its job for an instant, even if it then refuses, so a caller may pass the job over. It doesn't wait for a job that another caller holds, or stop its command: the period is not skipped.
 - `skip` looks at the jobs file, then the clock, then the job, and the first that stops it decides the exit code. A damaged record of the time exits with 1.

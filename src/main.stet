@@ -19,7 +19,7 @@ claim never uses shell.run except [runner.attempt]
 claim never uses store.Claim.save except [runner.attempt, skip.give_up]
 
 // Only a check or a confirmation changes the record of the time, and only a person confirms.
-claim never uses io.save except [store.Claim.save, store.ClockLock.save]
+claim never uses io.save except [store.Claim.save, store.ClockLock.save, Store.take_turn]
 claim never uses store.ClockLock.save except [Store.check_clock, Store.confirm_clock]
 
 claim before Store.confirm_clock(_, stated) {

@@ -25,6 +25,7 @@ type Shift {
   // The jobs that this caller may start.
   wanted: Set<Name>,
   budget: Budget,
+  // The highest that it has read in any job's progress.
   latest_turn: Size = 0,
   // These wait for the next caller.
   failed: Set<Text> = Set(),
@@ -96,7 +97,7 @@ fn Shift.work_round(edit self, finding: Finding) -> Bool {
     // Any change may have left or released other work, which goes before a partial run.
     if next.is_partial and has_changed { break }
     if not @budget.fits(next.job.time_limit, Clock.monotonic()) { continue }
-    if @give_turn(next.job, next.is_partial) { has_changed = true }
+    if @give_turn(next) { has_changed = true }
   }
 
   has_changed
@@ -138,12 +139,13 @@ fn Shift.read_records(edit self) -> Records {
 }
 
 // Returns false if the job was passed over. Any other outcome may have released another job.
-fn Shift.give_turn(edit self, job: Job, may_be_partial: Bool) -> Bool {
-  @latest_turn = progress.next_count(@latest_turn)
+fn Shift.give_turn(edit self, next: Candidate) -> Bool {
+  job = next.job
   tried = attempt(
     @state,
     job,
-    may_be_partial,
+    next.is_partial,
+    next.turn,
     @setup.longest_shutdown,
     edit @budget,
     @latest_turn,
@@ -171,9 +173,10 @@ fn attempt(
   state: Store,
   job: Job,
   may_be_partial: Bool,
+  listed_turn: Size,
   longest_shutdown: Allowance,
   edit budget: Budget,
-  turn: Size,
+  latest_turn: Size,
 ) -> Attempt {
   // The progress is read, and the clock judged, only once the job is locked.
   claim before Store.progress_of(_, _) { Store.try_claim(_, job.name) returned some(_) }
@@ -244,6 +247,9 @@ fn attempt(
   others = state.readable_progress(job.awaited())
   found = state.progress_of(job.name)
 
+  // If another caller has started it meanwhile, the rest of the round has now waited longer.
+  if found.turn != listed_turn { return :outdated }
+
   // The clock may have jumped, or been disputed, during the previous command.
   finding = state.check_clock(longest_shutdown)
   Run { period, is_partial } = job.next_run(found.done_until, finding, others) else return :outdated
@@ -254,7 +260,7 @@ fn attempt(
 
   // If the disk can't be written, it's better to find out before the work than after it.
   var record = copy found
-  record.start(turn)
+  record.start(state.take_turn(latest_turn))
   held.save(record)
 
   // The clock's lock or a slow disk may have used up the offer, so this comes after every wait.

@@ -91,8 +91,8 @@ fn day_and_hour(timestamp: Str) -> Str { timestamp[5..13] }
 // What a command prints. Its period is a prime, so that a cut in the wrong place shows.
 pub fn output(size: Size) -> List<u8> { List.filled_by(size, at => u8(at % 251)) }
 
-// Stands in for the shell. A command takes 10 s, or 65 s for a job named "slow". That of a job named
-// "stubborn" ignores SIGTERM.
+// Stands in for the shell. A command takes 10 s, or 65 s for a job named "slow". That of a job
+// named "stubborn" ignores SIGTERM.
 fn shell() -> u8 {
   name = Env.get("CHORE_NAME") else panic("no name")
   start = Env.get("CHORE_START") else panic("no start")

@@ -2,6 +2,7 @@
 //
 //     clock/anchor.json          the last trusted time
 //     clock/refused              there from a refused confirmation until one succeeds
+//     clock/turn                 the latest turn that any caller has taken
 //     jobs/NAME/progress.json    how far the job has got
 //     jobs/NAME/output.log       the end of what its latest command printed
 //     jobs/NAME/work/            where its commands start
@@ -88,8 +89,19 @@ pub fn Store.confirm_clock(self, stated: Moment) {
   held.remove_refusal()
 }
 
+// Returns a turn that comes after `latest_saved`, and after any that a caller has taken since that
+// was read from the jobs' progress. So only callers that are still alive need the file, and it
+// isn't synced. A power cut may damage it, which loses nothing.
+pub fn Store.take_turn(self, latest_saved: Size) -> Size {
+  held = @lock_clock()
+  latest_taken = (load<Size>(held.turn_file) catch Damaged(_) { none }) else 0
+  turn = progress.next_count(max(latest_saved, latest_taken))
+  io.save(held.turn_file, json.encode(turn), durable: false)
+  turn
+}
+
 // The sole right to read and change what's in clock/, until it's dropped.
-type ClockLock { anchor_file: Path, refusal_file: Path, lock: io.Lock }
+type ClockLock { anchor_file: Path, refusal_file: Path, turn_file: Path, lock: io.Lock }
 
 fn Store.lock_clock(self) -> ClockLock {
   claim before io.lock(shared: is_shared) { not is_shared }
@@ -97,7 +109,12 @@ fn Store.lock_clock(self) -> ClockLock {
   folder: Path = "{@folder}/clock"
   io.make_folders(folder)
   lock = io.lock("{folder}/", clock_lock_wait)
-  ClockLock { anchor_file: "{folder}/anchor.json", refusal_file: "{folder}/refused", lock }
+  ClockLock {
+    anchor_file: "{folder}/anchor.json",
+    refusal_file: "{folder}/refused",
+    turn_file: "{folder}/turn",
+    lock,
+  }
 }
 
 // A refusal is an empty file, so that it can be saved on a full disk, and whether or not there's an

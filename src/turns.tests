@@ -1,5 +1,5 @@
 // Which job goes first, when callers overlap.
-import server/scenarios { run_command, start_command, wait }
+import server/scenarios { run_command, start_command, wait, write_file }
 import ./station { Observer, Work, hourly, on_station }
 
 with scenarios, Work = Observer {}
@@ -19,6 +19,25 @@ test "after two callers overlap, the job that was started longer ago goes first"
     expect first.wait_for_exit(1m) == 0
     expect run_command("run --for 15s").exit_code == 0
     expect started().join(" ") == "slow b c b c b c"
+  })
+}
+
+test "a job that another caller starts during a round goes behind the rest of that round" {
+  on_station([hourly("slow", "run_once", time_limit: "70s"), backlog("b"), backlog("c")], () => {
+    first = start_command("run --for 92s")
+    wait(5s)
+    expect run_command(each("run --for 15s", "run --for 15s --only b")).exit_code == 0
+    expect first.wait_for_exit(2m) == 0
+    expect started().join(" ") == "slow b c b"
+  })
+}
+
+test "turns go on from the jobs' progress, whatever a power cut has left of the latest" {
+  on_station([backlog("a"), backlog("b"), backlog("c")], () => {
+    expect run_command("run --for 46s").exit_code == 0
+    write_file("/var/lib/chores/clock/turn", each("", "1", "\0"))
+    for _ in 0..4 { expect run_command("run --for 15s").exit_code == 0 }
+    expect started().join("") == "abcabcab"
   })
 }
 
