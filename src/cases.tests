@@ -1,6 +1,6 @@
 // The owner's cases. Each period is 20 years long.
 import server/scenarios { CommandResult, move_clock, run_command, start_command, wait, write_file }
-import ./station { Observer, Work, hourly, on_station, waiting }
+import ./station { Observer, Work, hourly, on_new_station, on_station, waiting }
 
 with scenarios, Work = Observer {}
 
@@ -171,5 +171,45 @@ test "a time in `done_until` is believed, and null starts the job at `from`" {
         + done("summary", 2000, 2020)
         + done("prune", 1980, 2020),
     }
+  })
+}
+
+const unconfirmed = """
+  The clock has never been confirmed, so no job runs.
+  Set the clock if it's wrong, then run `chores confirm TIME` with the real time.
+
+
+  """
+
+test "a period's start and end are printed with their fraction of a second" {
+  survey = job("survey", from: 2030).replace(":00Z", ":00.25Z")
+  on_new_station([job("summary").replace(":00Z", ":00.5Z"), survey], () => {
+    listing = """
+      JOB      OWED  SINCE                   NEEDS  STATUS
+      summary     2  1980-01-01T00:00:00.5Z    30s  held
+      survey      0  -                           -  next due 2050-01-01T00:00:00.25Z
+
+      """
+    expect run_command("report") == CommandResult { exit_code: 3, stdout: unconfirmed + listing }
+
+    expect run_command("confirm 2027-03-01T09:00:00Z").exit_code == 0
+    expect run_command("skip summary 1980-01-01T00:00:00.5Z") == CommandResult {
+      stdout: "summary: skipped 1980-01-01T00:00:00.5Z to 2000-01-01T00:00:00.5Z\n",
+    }
+
+    expect run_command("run --for 1m") == CommandResult {
+      stdout: "summary: done 2000-01-01T00:00:00.5Z to 2020-01-01T00:00:00.5Z\n",
+    }
+  })
+}
+
+test "NEEDS is the true sum, even if no Duration could hold it" {
+  on_new_station([job("summary").replace("15s", "10000000d")], () => {
+    listing = """
+      JOB      OWED  SINCE                     NEEDS  STATUS
+      summary     2  1980-01-01T00:00:00Z  20000000d  held
+
+      """
+    expect run_command("report") == CommandResult { exit_code: 3, stdout: unconfirmed + listing }
   })
 }
