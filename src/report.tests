@@ -1,3 +1,4 @@
+import json
 import sim
 import server/scenarios {
   CommandResult, run_command, set_disk_fault, start_command, wait, write_file,
@@ -168,5 +169,63 @@ test "a job waits for one whose progress is damaged" {
     expect run_command("run --for 30s").exit_code == 0
     write_file("/var/lib/chores/jobs/summary/progress.json", "")
     expect last_rows(1)[1] == "prune 3 2027-03-01T06:00:00Z 15s waiting for summary"
+  })
+}
+
+// Any time before the station's first call, and any length of time that a jobs file may give.
+type Past = Moment where it <= Moment.from_seconds(1_800_000_000)
+type Span = Duration where it >= 1s
+
+fn drawn_job(from: Past, period: Span, time_limit: Span) -> Text {
+  hourly("log", "catch_up", time_limit: "{time_limit.micros()}us")
+    .replace("2027-03-01T06:00:00Z", "{from}")
+    .replace(`"1h"`, "\"{period.micros()}us\"")
+}
+
+fn log_row() -> List<Text> { last_rows(0)[1].words().map(word => copy word) }
+
+fn read_time(text: Str) -> Moment { json.decode<Moment>(json.quote(text)) }
+
+test "every start and end that's printed is exact, and skip takes SINCE" (
+  from: Past,
+  period: Span,
+) {
+  on_station([drawn_job(from, period, 15s)], () => {
+    row = log_row()
+    if row[1] == "0" {
+      expect read_time(row[6]) == from + period
+      return
+    }
+
+    expect read_time(row[2]) == from
+    skipped = run_command("skip -- log {row[2]}").stdout
+    [_, "skipped", start, "to", end] = skipped.words().list() else panic("{row[2]} was refused")
+    expect start == row[2] and read_time(end) == from + period
+  })
+}
+
+test "NEEDS adds up any limits, to the second" (from: Past, period: Span, time_limit: Span) {
+  on_station([drawn_job(from, period, time_limit)], () => {
+    row = log_row()
+    owed = row[1].to_int() else panic("not a count")
+    if owed == 0 { return }
+
+    var seconds = i128(0), number = i128(0)
+    for character in row[3].chars {
+      if character.to_digit(10) is some(digit) {
+        number = number * 10 + digit
+      } else {
+        unit = match character {
+          'd' => 86_400
+          'h' => 3600
+          'm' => 60
+          else => 1
+        }
+
+        seconds += replace(edit number, 0) * unit
+      }
+    }
+
+    expect seconds == i128(time_limit.micros()) * owed / 1_000_000
   })
 }
