@@ -20,6 +20,7 @@ None.
 14. Only a job's oldest owed period can be skipped.
 15. A lead that comes from a sleep of over `longest_shutdown` plus 5 minutes starts no catch-up or deletion job until I confirm it.
 16. A job with a number in `done_until` runs nothing and releases nothing.
+17. `skip` reads the report's SINCE as exactly the start of the oldest owed period.
 
 ## Other rules
 - Nothing runs before the first confirmation.
@@ -59,3 +60,4 @@ None.
 - A job whose progress is damaged doesn't run until the file is mended or removed. A damaged record of the time stops every job until the next confirmation, and a number for its time is damage too.
 - Progress goes by a job's name, so a renamed job starts again at `from`. After a change of `from` or `period`, one short period may join the old schedule to the new.
 - Periods have a fixed length, so a day is always 24 hours, and there are no calendar months.
+- A time outside the years 0 to 9999 is written with a sign and six digits for its year. A period that would end after about the year 20,000 is shown as due then.

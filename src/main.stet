@@ -145,7 +145,7 @@ fn print_report(state: Store, setup: Config) -> Outcome {
 
 fn confirm_clock(state: Store, jobs_file: Path, stated: Moment) -> Outcome {
   state.confirm_clock(stated) catch store.WrongTime(wrong) {
-    says = wording.moment(wrong.clock)
+    says = wording.clock_time(wrong.clock)
     var message = "chores: not confirmed, since the clock says {says}. Set it first."
     if wrong.unsaved is some(cause) {
       message.add("\nchores: the refusal couldn't be saved, so it may hold no jobs: {cause}")

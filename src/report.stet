@@ -53,9 +53,9 @@ fn row(state: Store, job: Job, finding: Finding?, records: Records) -> List<Text
   }
 
   owed = job.schedule.count_owed(record.done_until, now)
-  needs = match job.schedule.missed {
-    :catch_up => job.time_limit * owed
-    :run_once => job.time_limit
+  runs = match job.schedule.missed {
+    :catch_up => owed
+    :run_once => 1
   }
 
   may_run = finding is some(seen) and job.next_period(record.done_until, seen) is not none
@@ -69,7 +69,7 @@ fn row(state: Store, job: Job, finding: Finding?, records: Records) -> List<Text
   }
 
   status = if is_running { "running" } else { readiness + last_attempt(record) }
-  [job.name, "{owed}", wording.moment(oldest.start), wording.duration(needs), status]
+  [job.name, "{owed}", wording.moment(oldest.start), wording.total(job.time_limit, runs), status]
 }
 
 // Returns the job's progress, and whether it's running. Only its lock can tell that from an

@@ -1,7 +1,7 @@
 import json
 import sim
 import server/scenarios {
-  CommandResult, run_command, set_disk_fault, start_command, wait, write_file,
+  CommandResult, move_clock, run_command, set_disk_fault, start_command, wait, write_file,
 }
 import ./station { Observer, Work, hourly, jobs_file, on_new_station, on_station, reboot, waiting }
 
@@ -169,6 +169,16 @@ test "a job waits for one whose progress is damaged" {
     expect run_command("run --for 30s").exit_code == 0
     write_file("/var/lib/chores/jobs/summary/progress.json", "")
     expect last_rows(1)[1] == "prune 3 2027-03-01T06:00:00Z 15s waiting for summary"
+  })
+}
+
+test "the clock's own messages keep whole seconds" {
+  on_station(two_jobs(), () => {
+    move_clock(1h + 500ms)
+    expect run_command("report").stdout.starts_with(
+      "The clock says 2027-03-01T10:00:00Z, but uptime only accounts for 2027-03-01T09:00:00Z."
+    )
+    expect run_command("confirm 2027-03-01T09:00:00Z").stderr.contains("2027-03-01T10:00:00Z")
   })
 }
 

@@ -1,10 +1,10 @@
 // Runs a job's command for one period.
 import exec
-import time
 import ./jobs { Job }
 import ./restart
 import ./schedule { Period }
 import ./store { Claim }
+import ./wording
 
 // How long a command has to clean up, between SIGTERM and SIGKILL.
 const grace = 2s
@@ -33,8 +33,8 @@ pub fn run(job: Job, period: Period, held: Claim) -> Ending {
     settings: [exec.unset(restart.marker)],
     env: [
       exec.Variable { name: "CHORE_NAME", value: job.name },
-      exec.Variable { name: "CHORE_START", value: time.Timestamp.of(period.start).text() },
-      exec.Variable { name: "CHORE_END", value: time.Timestamp.of(period.end).text() },
+      exec.Variable { name: "CHORE_START", value: wording.moment(period.start) },
+      exec.Variable { name: "CHORE_END", value: wording.moment(period.end) },
     ],
   }
 

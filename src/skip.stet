@@ -3,11 +3,11 @@ must not panic
 
 import io
 import system
-import time
 import ./jobs { Job }
 import ./schedule { Period, end_of_time }
 import ./store { Claim, Store }
 import ./trust { Allowance, Finding }
+import ./wording
 
 pub data ClockInDoubt { finding: Finding }
 
@@ -25,8 +25,7 @@ pub Refusal is Shown {
       :in_use => "another caller is working on the job"
       :nothing_owed => "the job owes no period"
       :wrong_start(oldest) => {
-        // This keeps any fraction of a second, which the report leaves out.
-        exact = system.unquoted_line(time.Timestamp.of(oldest).text())
+        exact = system.unquoted_line(wording.moment(oldest))
         "only the oldest owed period can be given up, and that starts at {exact}"
       }
     }

@@ -3,21 +3,33 @@ import time
 import ./schedule { Period }
 import ./trust { Finding }
 
-pub fn moment(at: Moment) -> Text { time.Timestamp.of(at.round_down(1s)).text() }
+// Writes a time exactly, so that it can be given back to `skip`.
+pub fn moment(at: Moment) -> Text {
+  // A Timestamp leaves out a fraction of zero, but has only the years 0 to 9999.
+  stamp = time.Timestamp.of(at)
+  if stamp.moment() == at { stamp.text() } else { "{at}" }
+}
 
-expect moment(Moment.from_ms(61_999)) == "1970-01-01T00:01:01Z"
+expect moment(Moment.from_ms(61_500)) == "1970-01-01T00:01:01.5Z"
 
-pub fn duration(length: Duration) -> Text {
-  var words = "", rest = length
-  for (unit, letter) in [(24h, "d"), (1h, "h"), (1m, "m"), (1s, "s")] {
-    if rest >= unit { words.add("{rest / unit}{letter}") }
-    rest -= rest.round_down(unit)
+// The clock's own messages keep to whole seconds.
+pub fn clock_time(at: Moment) -> Text { moment(at.round_down(1s)) }
+
+expect clock_time(Moment.from_ms(61_999)) == "1970-01-01T00:01:01Z"
+
+// Writes `count` times `length`, in whole seconds. That may be more than a Duration can hold.
+pub fn total(length: Duration, count: Int) -> Text {
+  var words = "", rest = i128(length.micros()) * count / 1_000_000
+  for (seconds, letter) in [(86_400, "d"), (3600, "h"), (60, "m"), (1, "s")] {
+    if rest >= seconds { words.add("{rest / seconds}{letter}") }
+    rest %= seconds
   }
 
   if words.is_empty() { "0s" } else { words }
 }
 
-expect duration(49h + 5s) == "2d1h5s"
+expect total(49h + 5s, 1) == "2d1h5s"
+expect total(1.5s, 3) == "4s"
 
 pub fn period(span: Period) -> Text { "{moment(span.start)} to {moment(span.end)}" }
 
@@ -41,11 +53,11 @@ pub fn clock(finding: Finding) -> Text {
 
 fn verdict(finding: Finding) -> Text {
   seen = finding.judgment else return "The clock has never been confirmed, so no job runs."
-  says = "The clock says {moment(seen.clock)}"
+  says = "The clock says {clock_time(seen.clock)}"
   match seen.verdict {
     :trusted if finding.is_disputed => "{says}, but that's disputed."
     :trusted => "{says}, and is trusted."
-    :ahead => "{says}, but uptime only accounts for {moment(seen.counted)}."
-    :behind => "{says}, but by uptime it's at least {moment(seen.counted)}."
+    :ahead => "{says}, but uptime only accounts for {clock_time(seen.counted)}."
+    :behind => "{says}, but by uptime it's at least {clock_time(seen.counted)}."
   }
 }
