@@ -81,11 +81,11 @@ is_waiting() { awk '/^voluntary_ctxt_switches/ { exit $2 < 200 }' "/proc/$1/stat
 # No signal that a terminal can suspend with stops a caller that holds a job.
 for signal in TSTP TTIN TTOU; do
   rm -f worker go
-  one_job 2 1m <<'END'
+  one_job 1 1m <<'END'
 echo $$ > "$HERE/worker"
 until [ -e "$HERE/go" ]; do sleep 0.1; done
 END
-  start_caller run --for 1m
+  start_caller run --for 2m
   await test -s worker
   kill -s $signal "$(cat caller)"
   touch go
@@ -93,6 +93,7 @@ END
   has out 'log: done'
 
   # Nor any caller that uses the clock's lock. Suspended with that, it would stop every job.
+  echo true | one_job 1 1m
   start=$(oldest)
   for action in report "confirm $(utc now)" "run --for 0s" "skip log $start"; do
     exec 9< state/clock

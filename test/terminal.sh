@@ -12,7 +12,8 @@ echo $! > waker
 for _ in $(seq 600); do [ -e leave ] || sleep 0.1; done
 kill -s KILL %1
 END
-  SHELL=/bin/sh script -qc 'bash --norc -ic ". ./login.sh"' /dev/null < /dev/null > screen &
+  env --default-signal SHELL=/bin/sh \
+    script -qc 'bash --norc -ic ". ./login.sh"' /dev/null < /dev/null > screen &
 }
 
 log_out() { touch leave; wait; }
@@ -37,7 +38,7 @@ END
   has out 'ready; attempt 1 was stopped at its time limit'
 
   echo true > job.sh
-  exits 0 chores run --for 3s
+  exits 0 chores run --for 1m
   has out 'log: done'
   log_out
 }
@@ -45,7 +46,7 @@ END
 # write_wake_script LAUNCHER ACTION: wake.sh calls chores, and acts once the command has started.
 write_wake_script() {
   cat > wake.sh <<END
-$1 "$PROGRAM" --jobs jobs.json --state state run --for 3s &
+$1 "$PROGRAM" --jobs jobs.json --state state run --for 1m &
 until [ -e started ]; do sleep 0.1; done
 $2
 END
@@ -65,7 +66,7 @@ write_wake_script 'CHORES_RESTARTED=1 setsid' 'read answer'
 check_time_limit
 
 # A command still can't use its caller's terminal.
-echo '"$PROGRAM" --jobs jobs.json --state state run --for 3s 2> out; touch ended' > wake.sh
+echo '"$PROGRAM" --jobs jobs.json --state state run --for 1m 2> out; touch ended' > wake.sh
 for action in 'read answer' 'stty -echo'; do
   echo "$action < /dev/tty" | one_job 1 2s
   rm -f ended
