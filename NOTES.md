@@ -12,7 +12,7 @@ None.
 6. A caller starts only jobs that fit in what's left of the time it offered.
 7. Once the clock has been found behind or ahead, and until it's trusted again, no lead of over 5 minutes starts a catch-up or deletion job.
 8. After a refused confirmation, no caller's next check lets a catch-up or deletion job start, until a confirmation succeeds.
-9. A shutdown within `longest_shutdown`, from a clock that was trusted and undisputed, needs no confirmation, unless a long sleep follows it (rule 15).
+9. A shutdown within `longest_shutdown`, from a clock that was trusted and undisputed, needs no confirmation.
 10. No command starts for a period unless every job in its `after` has reached that period's end.
 11. Waiting never makes a job skip or repeat a period.
 12. `skip` starts no command.
