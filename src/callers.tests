@@ -1,8 +1,9 @@
 // Several callers at once, and callers that are cut short.
 import io
-import sim
 import tasks
 import server/scenarios { main_host, move_clock, run_command, start_command, wait }
+import ./calls { pause_at_each_file_operation }
+import ./layout { clock_lock }
 import ./station { Observer, Work, hourly, on_station, reboot }
 
 with scenarios, Work = Observer {}
@@ -35,10 +36,8 @@ test "however three callers interleave, each period runs once, alone and in orde
 // and the command begins. Returns the command's exit code, or none once the report has no more
 // operations.
 fn overtake_report(jump: Duration, command: Str) -> Int? {
-  operation = each(1..=80)
-  (_, overtaker) = sim.pause_at_file_operation(
-    operation,
-    1m,
+  (_, overtaker) = pause_at_each_file_operation(
+    80,
     () => run_command("report"),
     _ => {
       move_clock(jump)
@@ -48,7 +47,6 @@ fn overtake_report(jump: Duration, command: Str) -> Int? {
     },
   )
 
-  if operation == 80 { expect overtaker is none }  // So no operation was left out.
   (try overtaker).wait_for_exit(1m) else panic("the command hung")
 }
 
@@ -92,7 +90,7 @@ test "a slow report doesn't keep a caller from an idle job" {
 
 test "a caller that hangs with the clock's lock holds up others for only 10 s" {
   on_station([hourly("log", "catch_up")], () => {
-    _lock = main_host().run_function(() => io.lock("/var/lib/chores/clock/"))
+    _lock = main_host().run_function(() => io.lock(clock_lock))
     caller = start_command(each("run --for 5m", "report", "confirm 2027-03-01T09:00:00Z"))
     expect caller.wait_for_exit(9s) is none
     expect caller.wait_for_exit(2s) == 1

@@ -1,5 +1,6 @@
 // The owner's cases. Each period is 20 years long.
 import server/scenarios { CommandResult, move_clock, run_command, start_command, wait, write_file }
+import ./layout { progress_file }
 import ./station { Observer, Work, hourly, on_new_station, on_station, waiting }
 
 with scenarios, Work = Observer {}
@@ -68,7 +69,7 @@ test "a jump that holds the summary keeps back the mail" {
 test "a later `from` releases a job, unless the progress is damaged" {
   late = [job("summary", from: 2020), job("survey", from: 2020)]
   on_station(late + [once("prune", ["summary"]), once("mail", ["survey"])], () => {
-    write_file("/var/lib/chores/jobs/summary/progress.json", `{"done_until":`)
+    write_file(progress_file("summary"), `{"done_until":`)
     outcome = run_command("run --for 5m")
     expect outcome.exit_code == 1 and outcome.stderr.contains("damaged")
     expect outcome.stdout == done("mail", 1980, 2020)
@@ -104,7 +105,7 @@ fn expect_refusal(command: Str, exit_code: Int, words: Str) {
 fn with_failing_summary(scene: fn()) {
   on_station(chain().reversed(), () => {
     write_file(
-      "/var/lib/chores/jobs/summary/progress.json",
+      progress_file("summary"),
       `{"status": {"failed": "exited with 1"}, "attempts": 4, "turn": 4}`,
     )
     scene()
@@ -125,7 +126,7 @@ test "skipping the bad period frees the whole chain" {
 test "a short period that joins two schedules is skipped by itself" {
   on_station([once("beacon", from: 1985)], () => {
     write_file(
-      "/var/lib/chores/jobs/beacon/progress.json",
+      progress_file("beacon"),
       `{"done_until": "2000-01-01T00:00:00Z", "status": "idle", "attempts": 0, "turn": 1}`,
     )
     expect run_command("skip beacon 2000-01-01T00:00:00Z") == skipped("beacon", 2000, 2005)
@@ -145,7 +146,7 @@ test "the middle of a period, a misspelled job and a jump each stop a skip" {
 fn with_summary_done_until(done_until: Str, scene: fn()) {
   on_station([job("summary"), once("prune", ["summary"]), once("beacon")], () => {
     write_file(
-      "/var/lib/chores/jobs/summary/progress.json",
+      progress_file("summary"),
       `{"status": "idle", "attempts": 0, "turn": 1, "done_until": ` + done_until + "}",
     )
     scene()

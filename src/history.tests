@@ -1,6 +1,8 @@
 // Generated histories of the station, judged by a model of the rules in NOTES.md.
 import time
-import server/scenarios { main_host, move_clock, run_command, start_command, wait, write_file }
+import server/scenarios { move_clock, run_command, start_command, wait, write_file }
+import ./calls { clock }
+import ./layout { jobs_path }
 import ./station { Observer, Work, hourly, jobs_file, on_station, reboot, suspend }
 
 with scenarios, Work = Observer {}
@@ -50,8 +52,6 @@ type Model {
   // The hour up to which each job has succeeded.
   done: Map<Text, Int> = Map.of(names, name => (copy name, 6)),
 }
-
-fn clock() -> Moment { main_host().run_function(() => Clock.now()) }
 
 // Hours are counted from the start of March.
 fn hour_of(at: Moment) -> Int { (at - parse_time("2027-03-01T00:00:00Z")) / 1h }
@@ -209,7 +209,7 @@ fn check_history(history: [(Event, Call)]) {
       hourly("prune", "run_once", deletes: true),
       hourly("sync", "run_once"),
     ]
-    write_file("/etc/chores.json", jobs_file(jobs, "{longest_shutdown}"))
+    write_file(jobs_path, jobs_file(jobs, "{longest_shutdown}"))
 
     var model = Model {}
     for (event, call) in history {

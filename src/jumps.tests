@@ -1,5 +1,7 @@
 // What runs when the machine is switched off, and when its clock jumps.
 import server/scenarios { move_clock, run_command, start_command, wait, write_file }
+import ./calls { offer }
+import ./layout { anchor_file, jobs_path }
 import ./station {
   Observer, Work, jobs_file, on_new_station, on_station, one_of_each, reboot, suspend,
 }
@@ -7,13 +9,6 @@ import ./station {
 with scenarios, Work = Observer {}
 
 const year = 24h * 365
-
-// Offers plenty of time, and returns what ran.
-fn offer(exit_code: Int) -> List<Text> {
-  Work.runs = []
-  expect run_command("run --for 5m").exit_code == exit_code
-  Work.runs
-}
 
 fn with_nothing_owed(scene: fn()) {
   on_station(one_of_each(), () => {
@@ -115,7 +110,7 @@ test "the jobs file says how long a shutdown may be" {
   with_nothing_owed(() => {
     // Both shutdowns would get the opposite verdict from the default of 3 days.
     (longest, shutdown, is_believed) = each(("1h", 2h, false), ("5d", 100h, true))
-    write_file("/etc/chores.json", jobs_file(one_of_each(), longest))
+    write_file(jobs_path, jobs_file(one_of_each(), longest))
     reboot(shutdown)
 
     exit_code = if is_believed { 0 } else { 3 }
@@ -159,7 +154,7 @@ test "a record that an older version saved on waking behind allows for no shutdo
   on_station(one_of_each(), () => {
     woke_behind = each(true, false)
     write_file(
-      "/var/lib/chores/clock/anchor.json",
+      anchor_file,
       `{"boot_id": "earlier", "uptime": 60, "counted": "2027-03-01T07:00:00Z", `
         + `"has_unmeasured_shutdown": `
         + "{woke_behind}"
@@ -248,7 +243,7 @@ test "a jump during a command is remembered by a caller that a shutdown stops" {
 test "a damaged record of the time stops everything, until a confirmation replaces it" {
   on_station(one_of_each(), () => {
     damaged = each("", `{"boot_id": "earlier", "uptime": 60, "counted": 1803891600}`)
-    write_file("/var/lib/chores/clock/anchor.json", damaged)
+    write_file(anchor_file, damaged)
     expect offer(1).is_empty()
     expect run_command("confirm 2027-03-01T09:00:00Z").exit_code == 0
     expect offer(0).size == 5

@@ -1,20 +1,21 @@
 // What's kept of a command's output.
 import io
+import system
 import server/scenarios {
   main_host, move_clock, read_file_bytes, run_command, set_disk_fault, start_command, wait,
 }
+import ./layout { log_file }
 import ./station { Observer, Work, hourly, on_station, output, reboot }
 
 with scenarios, Work = Observer {}
 
 const limit = 1_048_576
-const log_file = "/var/lib/chores/jobs/noisy/output.log"
 
 type OutputSize = Int where 0 <= it <= 3 * limit
 type Ending = success | failure | time_limit | signal
 
 fn has_end_of_output(size: Size) -> Bool {
-  read_file_bytes(log_file) is some(kept) and kept == output(size).last_items(limit)
+  read_file_bytes(log_file("noisy")) is some(kept) and kept == output(size).last_items(limit)
 }
 
 fn check_log(size: OutputSize, ending: Ending, fills_disk: Bool) {
@@ -64,7 +65,8 @@ test "a log is cut on a disk that's too full to overwrite it" {
     wait(5s)
 
     // This leaves a hole at the log's start.
-    main_host().run_function(() => io.open_to_write(log_file).write_at(limit, output(2 * limit)))
+    log = system.any_path(log_file("noisy"))
+    main_host().run_function(() => io.open_to_write(log).write_at(limit, output(2 * limit)))
     main_host().edit_disk(disk => { disk.free_bytes = 0 })
     expect caller.wait_for_exit(1m) == 0 and caller.stderr() == ""
     expect has_end_of_output(2 * limit)
@@ -76,7 +78,7 @@ test "a log that can't be cut is mentioned, and doesn't lose a success" {
     Work.output_sizes["noisy"] = 2 * limit
     caller = start_command("run --for 5m")
     wait(5s)
-    main_host().edit_disk(disk => { disk.denied = [log_file] })
+    main_host().edit_disk(disk => { disk.denied = [log_file("noisy")] })
     expect caller.wait_for_exit(1m) == 0
     expect caller.stdout().starts_with("noisy: done")
     expect caller.stderr().starts_with("chores: noisy: its log couldn't be cut")
@@ -89,7 +91,7 @@ test "a caller that's killed in a slow cut doesn't lose a success" {
     Work.output_sizes["noisy"] = 2 * limit
     caller = start_command("run --for 5m")
     wait(5s)
-    set_disk_fault(:stalled(log_file))
+    set_disk_fault(:stalled(log_file("noisy")))
     expect caller.wait_for_exit(20s) is none
     caller.signal(:kill)
     expect caller.wait_for_exit(1s) == 137
@@ -104,7 +106,7 @@ test "a caller that a signal stops finishes a slow cut, and still remembers a ju
     caller = start_command("run --for 5m")
     wait(5s)
     move_clock(48h)
-    set_disk_fault(:stalled(log_file))
+    set_disk_fault(:stalled(log_file("noisy")))
     caller.signal(:term)
     wait(7s)
     set_disk_fault(:ok)

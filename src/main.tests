@@ -1,8 +1,7 @@
 // What callers and the technician see of each command.
-import server/scenarios { CommandResult, read_file, run_command, wait, write_file }
+import server/scenarios { CommandResult, read_file, run_command }
+import ./layout { anchor_file }
 import ./station { Observer, Work, hourly, on_new_station, on_station, waiting }
-
-const anchor_file = "/var/lib/chores/clock/anchor.json"
 
 with scenarios, Work = Observer {}
 

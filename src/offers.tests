@@ -1,7 +1,8 @@
 // How a caller's time is shared among the jobs.
 import json
-import sim
 import server/scenarios { CommandResult, read_file, run_command, wait, write_file }
+import ./calls { pause_at_each_file_operation }
+import ./layout { progress_file, work_folder }
 import ./station { Observer, Work, hourly, on_station, one_of_each }
 
 with scenarios, Work = Observer {}
@@ -17,10 +18,8 @@ test "a period starts only if the job's time limit fits in what's left" {
 test "wherever a caller is held up, it then starts nothing that no longer fits" {
   on_station([hourly("log", "catch_up")], () => {
     // Without the delay, there would be time for two periods.
-    operation = each(1..=300)
-    (outcome, runs_before_delay) = sim.pause_at_file_operation(
-      operation,
-      1m,
+    (outcome, runs_before_delay) = pause_at_each_file_operation(
+      300,
       () => run_command("run --for 26s"),
       _ => {
         started = Work.runs.size
@@ -29,7 +28,6 @@ test "wherever a caller is held up, it then starts nothing that no longer fits" 
       },
     )
 
-    if operation == 300 { expect runs_before_delay is none }  // So no operation was left out.
     expect outcome.exit_code == 0
     expect Work.runs.size == (runs_before_delay else 2)
 
@@ -42,7 +40,7 @@ test "a job that doesn't fit makes way for one that does" {
   on_station([hourly("big", "run_once", time_limit: "1h"), hourly("small", "run_once")], () => {
     expect run_command("run --for 5m").exit_code == 0
     expect Work.runs == ["small 03-01T06 03-01T09"]
-    expect read_file("/var/lib/chores/jobs/big/progress.json") is none
+    expect read_file(progress_file("big")) is none
   })
 }
 
@@ -71,7 +69,7 @@ test "neither a backlog nor a failing job takes every short offer" {
 
 test "a job whose folder can't be used is reported once, and doesn't stop the others" {
   on_station([hourly("log", "catch_up"), hourly("sync", "run_once")], () => {
-    write_file("/var/lib/chores/jobs/log/work", "not a folder")
+    write_file(work_folder("log"), "not a folder")
     outcome = run_command("run --for {each(5m, 15s)}")
     expect outcome.exit_code == 1 and outcome.stderr.count("chores: log:") == 1
     expect Work.runs == ["sync 03-01T06 03-01T09"]
@@ -80,7 +78,7 @@ test "a job whose folder can't be used is reported once, and doesn't stop the ot
 
 test "a job whose progress is damaged doesn't start over, or stop the others" {
   on_station([hourly("log", "catch_up"), hourly("sync", "run_once")], () => {
-    write_file("/var/lib/chores/jobs/log/progress.json", "")
+    write_file(progress_file("log"), "")
     outcome = run_command("run --for 5m")
     expect outcome.exit_code == 1 and outcome.stderr.contains("is damaged")
     expect Work.runs == ["sync 03-01T06 03-01T09"]
@@ -89,7 +87,7 @@ test "a job whose progress is damaged doesn't start over, or stop the others" {
 
 fn write_counts(job: Str, attempts: Size, turn: Size) {
   record = json.object().put("status", "idle").put("attempts", attempts).put("turn", turn)
-  write_file("/var/lib/chores/jobs/{job}/progress.json", record.finish())
+  write_file(progress_file(job), record.finish())
 }
 
 test "the largest counts stop no job" {

@@ -2,16 +2,11 @@
 import server/scenarios {
   main_host, move_clock, read_file, run_command, start_command, wait, write_file,
 }
+import ./calls { clock, offer }
+import ./layout { anchor_file, refusal_file }
 import ./station { Observer, Work, on_new_station, on_station, one_of_each, reboot }
 
 with scenarios, Work = Observer {}
-
-// Offers plenty of time, and returns what ran.
-fn offer(exit_code: Int) -> List<Text> {
-  Work.runs = []
-  expect run_command("run --for 5m").exit_code == exit_code
-  Work.runs
-}
 
 fn dispute_clock() {
   outcome = run_command("confirm 2026-01-02T00:00:00Z")
@@ -19,10 +14,7 @@ fn dispute_clock() {
   expect outcome.stderr.starts_with("chores: not confirmed")
 }
 
-fn confirm_clock() {
-  now = main_host().run_function(() => Clock.now())
-  expect run_command("confirm {now}").exit_code == 0
-}
+fn confirm_clock() { expect run_command("confirm {clock()}").exit_code == 0 }
 
 test "a date that was believed starts no catch-up or deletion once it's disputed" {
   on_station(one_of_each(), () => {
@@ -90,18 +82,17 @@ test "a refusal is remembered on a full disk" {
 
 test "a refusal is remembered while the record of the time is damaged" {
   on_station(one_of_each(), () => {
-    file = "/var/lib/chores/clock/anchor.json"
-    record = read_file(file) else panic("it was confirmed")
-    write_file(file, "")
+    record = read_file(anchor_file) else panic("it was confirmed")
+    write_file(anchor_file, "")
     dispute_clock()
-    write_file(file, record)
+    write_file(anchor_file, record)
     expect offer(3) == ["sync 03-01T06 03-01T09"]
   })
 }
 
 test "a refusal that can't be saved says so" {
   on_station(one_of_each(), () => {
-    main_host().edit_disk(disk => { disk.denied = ["/var/lib/chores/clock/refused"] })
+    main_host().edit_disk(disk => { disk.denied = [refusal_file] })
     outcome = run_command("confirm 2026-01-02T00:00:00Z")
     expect outcome.exit_code == 1 and outcome.stderr.starts_with("chores: not confirmed")
     expect outcome.stderr.contains("the refusal couldn't be saved")
@@ -121,7 +112,7 @@ test "after a kill, a power cut or a bad disk, a refusal that was announced stil
 
 test "a write that fails can't part a refusal from the warning that it wasn't saved" {
   on_station(one_of_each(), () => {
-    main_host().edit_disk(disk => { disk.denied = ["/var/lib/chores/clock/refused"] })
+    main_host().edit_disk(disk => { disk.denied = [refusal_file] })
     told = simulate(only: [:error], () => run_command("confirm 2026-01-02T00:00:00Z")).stderr
     expect told.contains("not confirmed") == told.contains("couldn't be saved")
   })

@@ -1,8 +1,9 @@
 import json
-import sim
 import server/scenarios {
   CommandResult, move_clock, run_command, set_disk_fault, start_command, wait, write_file,
 }
+import ./calls { pause_at_each_file_operation }
+import ./layout { jobs_path, progress_file }
 import ./station { Observer, Work, hourly, jobs_file, on_new_station, on_station, reboot, waiting }
 
 with scenarios, Work = Observer {}
@@ -56,9 +57,7 @@ test "a job that finishes during the report isn't called interrupted" {
   on_station([hourly("sync", "run_once")], () => {
     _ = start_command("run --for 5m")
     wait(9s)
-    operation = each(1..=80)
-    (rows, paused) = sim.pause_at_file_operation(operation, 1m, () => last_rows(0), _ => wait(2s))
-    if operation == 80 { expect paused is none }  // So no operation was left out.
+    (rows, _) = pause_at_each_file_operation(80, () => last_rows(0), _ => wait(2s))
     expect rows[1] is "sync 3 2027-03-01T06:00:00Z 15s running"
       | "sync 0 - - next due 2027-03-01T10:00:00Z"
   })
@@ -102,7 +101,7 @@ test "every job is held before the first confirmation" {
 
 test "goes on past a full disk and a damaged file" {
   on_station(two_jobs(), () => {
-    write_file("/var/lib/chores/jobs/log/progress.json", "")
+    write_file(progress_file("log"), "")
     set_disk_fault(:full)
     rows = last_rows(1)
     expect rows[0].starts_with("log ? ? ?") and rows[0].contains("is damaged")
@@ -156,7 +155,7 @@ test "a job that's running isn't called waiting, and one that waits shows its la
   on_station([hourly("upload", "catch_up")], () => {
     _ = start_command("run --for 5m")
     wait(5s)
-    write_file("/etc/chores.json", jobs_file(chain()))
+    write_file(jobs_path, jobs_file(chain()))
     expect last_rows(0)[0] == "upload 3 2027-03-01T06:00:00Z 45s running"
     reboot(1m)
     expect last_rows(0)[0]
@@ -167,7 +166,7 @@ test "a job that's running isn't called waiting, and one that waits shows its la
 test "a job waits for one whose progress is damaged" {
   on_station(chain(), () => {
     expect run_command("run --for 30s").exit_code == 0
-    write_file("/var/lib/chores/jobs/summary/progress.json", "")
+    write_file(progress_file("summary"), "")
     expect last_rows(1)[1] == "prune 3 2027-03-01T06:00:00Z 15s waiting for summary"
   })
 }

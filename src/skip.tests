@@ -4,21 +4,18 @@ import tasks
 import server/scenarios {
   CommandResult, main_host, move_clock, read_file, run_command, start_command, wait, write_file,
 }
+import ./calls { pause_at_each_file_operation, runs }
+import ./layout { anchor_file, jobs_path, log_file, progress_file }
 import ./station { Observer, Work, hourly, jobs_file, on_new_station, on_station, reboot, waiting }
 
 with scenarios, Work = Observer {}
 
-const progress_file = "/var/lib/chores/jobs/summary/progress.json"
-const log_file = "/var/lib/chores/jobs/summary/output.log"
 const skip_first = "skip summary 2027-03-01T06:00:00Z"
 const first_skipped = "summary: skipped 2027-03-01T06:00:00Z to 2027-03-01T07:00:00Z\n"
 const all_runs: List<Text> = ["summary 06 07", "summary 07 08", "summary 08 09"]
 
 fn summary() -> Text { hourly("summary", "catch_up") }
 fn upload() -> Text { waiting(hourly("upload", "catch_up"), ["summary"]) }
-
-// The runs so far, with just the hours, as in "summary 06 07".
-fn runs() -> List<Text> { Work.runs.map(line => line.replace("03-01T", "")) }
 
 fn last_row() -> Text {
   run_command("report").stdout.lines().last_items(1)[0].words().list().join(" ")
@@ -54,7 +51,7 @@ test "a run-once job loses just one period" {
 
 test "a job that's waiting can be skipped, and waits on for its next period" {
   on_station([summary(), upload()], () => {
-    if each(false, true) { write_file(progress_file, "") }
+    if each(false, true) { write_file(progress_file("summary"), "") }
     expect run_command("skip upload 2027-03-01T06:00:00Z").exit_code == 0
     expect last_row() == "upload 2 2027-03-01T07:00:00Z 30s waiting for summary"
   })
@@ -63,14 +60,15 @@ test "a job that's waiting can be skipped, and waits on for its next period" {
 test "the period and its attempts leave the report, and the turn and the log stay" {
   on_station([summary()], () => {
     status = each(`{"failed":"exited with 1"}`, `"started"`)
-    write_file(progress_file, `{"attempts":4,"turn":7,"status":` + status + "}")
-    write_file(log_file, "no readings")
+    write_file(progress_file("summary"), `{"attempts":4,"turn":7,"status":` + status + "}")
+    write_file(log_file("summary"), "no readings")
     expect last_row().contains("attempt 4")
 
     expect run_command(skip_first).exit_code == 0
     expect last_row() == "summary 2 2027-03-01T07:00:00Z 30s ready"
-    expect read_file(progress_file) is some(saved) and saved.contains(`"attempts":0,"turn":7`)
-    expect read_file(log_file) == "no readings"
+    expect read_file(progress_file("summary")) is some(saved)
+      and saved.contains(`"attempts":0,"turn":7`)
+    expect read_file(log_file("summary")) == "no readings"
   })
 }
 
@@ -78,16 +76,16 @@ test "any time but the start of the oldest owed period is refused" {
   on_station([hourly("summary", each("catch_up", "run_once"))], () => {
     at = each("05:00:00", "06:00:00.000001", "06:30:00", "07:00:00", "08:00:00", "09:00:00")
     expect run_command("skip summary 2027-03-01T{at}Z") == oldest_is("2027-03-01T06:00:00Z")
-    expect read_file(progress_file) is none
+    expect read_file(progress_file("summary")) is none
   })
 }
 
 test "a skip that's repeated gives up no second period" {
   on_station([summary()], () => {
     expect run_command(skip_first).exit_code == 0
-    saved = read_file(progress_file)
+    saved = read_file(progress_file("summary"))
     expect run_command(skip_first) == oldest_is("2027-03-01T07:00:00Z")
-    expect read_file(progress_file) == saved
+    expect read_file(progress_file("summary")) == saved
   })
 }
 
@@ -124,10 +122,10 @@ test "a clock that needs attention gets run's message, even if the progress is d
     if trouble == "disputed" { _ = run_command("confirm 2027-03-01T08:00:00Z") }
     message = run_command("run --for 0s").stderr
 
-    if each(false, true) { write_file(progress_file, "") }
-    saved = read_file(progress_file)
+    if each(false, true) { write_file(progress_file("summary"), "") }
+    saved = read_file(progress_file("summary"))
     expect run_command(skip_first) == CommandResult { exit_code: 3, stderr: message }
-    expect read_file(progress_file) == saved
+    expect read_file(progress_file("summary")) == saved
   })
 }
 
@@ -143,7 +141,7 @@ test "a jump that only a skip has seen doesn't pass for a shutdown" {
 
 test "damaged state is left as it is" {
   on_station([summary()], () => {
-    file = each(progress_file, "/var/lib/chores/clock/anchor.json")
+    file = each(progress_file("summary"), anchor_file)
     write_file(file, "[")
     outcome = run_command(skip_first)
     expect outcome.exit_code == 1 and outcome.stdout == ""
@@ -160,9 +158,9 @@ test "an unknown job, an unreadable time or a mistake in the jobs exits with 2" 
     }
 
     expect run_command("skip summary yesterday").exit_code == 2
-    write_file("/etc/chores.json", jobs_file([waiting(summary(), ["upload"]), upload()]))
+    write_file(jobs_path, jobs_file([waiting(summary(), ["upload"]), upload()]))
     expect run_command(skip_first).exit_code == 2
-    expect read_file(progress_file) is none
+    expect read_file(progress_file("summary")) is none
   })
 }
 
@@ -182,10 +180,8 @@ test "wherever a skip and a caller overtake one another, just one of them gets t
   set_time_limit(120s)
   on_station([summary()], () => {
     (slow, quick) = each((skip_first, "run --for 15s"), ("run --for 15s", skip_first))
-    operation = each(1..=200)
     (first, second) =
-      sim.pause_at_file_operation(operation, 1m, () => run_command(slow), _ => run_command(quick))
-    if operation == 200 { expect second is none }  // So no operation was left out.
+      pause_at_each_file_operation(200, () => run_command(slow), _ => run_command(quick))
 
     expect run_command("run --for 5m").exit_code == 0
     was_skipped = first.stdout == first_skipped or second?.stdout == first_skipped
@@ -208,10 +204,7 @@ test "after a kill, a power cut or a bad disk, a skip that was announced still s
 test "a skip outlasts a power cut, whatever a caller that was killed had left unsynced" {
   set_time_limit(120s)
   on_station([summary()], () => {
-    operation = each(1..=150)
-    (_, killed) =
-      sim.pause_at_file_operation(operation, 1m, () => run_command(skip_first), id => sim.kill(id))
-    if operation == 150 { expect killed is none }  // So no operation was left out.
+    _ = pause_at_each_file_operation(150, () => run_command(skip_first), id => sim.kill(id))
 
     again = run_command(skip_first)
     if again == oldest_is("2027-03-01T07:00:00Z") { return }

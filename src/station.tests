@@ -6,6 +6,7 @@ import system
 import tasks
 import unix
 import server/scenarios { main_host, move_clock, power_loss, read_file, run_command, write_file }
+import ./layout { jobs_path }
 import ./main
 
 const boot_id_file = "/proc/sys/kernel/random/boot_id"
@@ -142,7 +143,7 @@ pub fn on_new_station(jobs: [Text], scene: fn()) {
   scenarios.run(
     chores,
     autostart: false,
-    files: [(boot_id_file, "boot"), ("/etc/chores.json", jobs_file(jobs))],
+    files: [(boot_id_file, "boot"), (jobs_path, jobs_file(jobs))],
     other_programs: _ => shell(),
     scene,
   )

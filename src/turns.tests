@@ -1,5 +1,6 @@
 // Which job goes first, when callers overlap.
 import server/scenarios { run_command, start_command, wait, write_file }
+import ./layout { turn_file }
 import ./station { Observer, Work, hourly, on_station }
 
 with scenarios, Work = Observer {}
@@ -35,7 +36,7 @@ test "a job that another caller starts during a round goes behind the rest of th
 test "turns go on from the jobs' progress, whatever a power cut has left of the latest" {
   on_station([backlog("a"), backlog("b"), backlog("c")], () => {
     expect run_command("run --for 46s").exit_code == 0
-    write_file("/var/lib/chores/clock/turn", each("", "1", "\0"))
+    write_file(turn_file, each("", "1", "\0"))
     for _ in 0..4 { expect run_command("run --for 15s").exit_code == 0 }
     expect started().join("") == "abcabcab"
   })

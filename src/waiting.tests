@@ -1,21 +1,17 @@
 // Jobs that wait for others.
-import sim
 import tasks
 import server/scenarios {
   CommandResult, move_clock, read_file, run_command, start_command, wait, write_file,
 }
+import ./calls { pause_at_each_file_operation, runs }
+import ./layout { jobs_path, progress_file }
 import ./station { Observer, Work, hourly, jobs_file, on_station, reboot, waiting }
 
 with scenarios, Work = Observer {}
 
-const summary_file = "/var/lib/chores/jobs/summary/progress.json"
-
 fn summary() -> Text { hourly("summary", "catch_up") }
 fn upload() -> Text { waiting(hourly("upload", "catch_up"), ["summary"]) }
 fn prune(after: [Str]) -> Text { waiting(hourly("prune", "run_once", deletes: true), after) }
-
-// The runs so far, with just the hours, as in "summary 06 07".
-fn runs() -> List<Text> { Work.runs.map(line => line.replace("03-01T", "")) }
 
 test "a catch-up job follows another a period at a time, wherever it's listed" {
   on_station(each([upload(), summary()], [summary(), upload()]), () => {
@@ -46,7 +42,7 @@ test "waiting isn't a failure, says nothing, and costs no attempt or turn" {
     [upload(), prune(["summary"]), hourly("summary", "catch_up", time_limit: "1h")],
     () => {
       expect run_command("run --for 5m") == CommandResult {}
-      expect read_file("/var/lib/chores/jobs/{each("upload", "prune")}/progress.json") is none
+      expect read_file(progress_file(each("upload", "prune"))) is none
     },
   )
 }
@@ -67,7 +63,7 @@ test "a run that's under way or interrupted releases nothing, and nobody stays f
 test "a later `from` releases those that wait, even if it's past the saved progress" {
   on_station([summary()], () => {
     expect run_command("run --for {each(0s, 15s)}").exit_code == 0
-    write_file("/etc/chores.json", jobs_file([summary().replace("T06", "T08"), upload()]))
+    write_file(jobs_path, jobs_file([summary().replace("T06", "T08"), upload()]))
     Work.runs = []
     Work.broken = Set.of(["summary"])
     expect run_command("run --for 5m").exit_code == 1
@@ -77,7 +73,7 @@ test "a later `from` releases those that wait, even if it's past the saved progr
 
 test "a job whose progress can't be used has reached nothing, not even its `from`" {
   on_station([upload(), prune(["summary"]), summary().replace("T06", "T09")], () => {
-    write_file(each(summary_file, "{summary_file}/inside"), "")
+    write_file(progress_file("summary") + each("", "/inside"), "")
     outcome = run_command("run --for 5m")
     expect outcome.exit_code == 1 and outcome.stderr.lines().size == 1
     expect outcome.stderr.starts_with("chores: summary:") and Work.runs.is_empty()
@@ -88,7 +84,7 @@ test "progress that's damaged during a round stops a job that it had released" {
   on_station([hourly("sync", "run_once"), upload(), summary().replace("T06", "T09")], () => {
     caller = start_command("run --for 5m")
     wait(5s)
-    write_file(summary_file, "")
+    write_file(progress_file("summary"), "")
     expect caller.wait_for_exit(1m) == 1
     expect runs() == ["sync 06 09"] and not caller.stderr().contains("upload")
   })
@@ -165,10 +161,8 @@ test "a run that only the clock cuts short isn't partial" {
 
 // Holds a caller up before each of its file operations in turn, while something else happens.
 fn run_held_up(meanwhile: concurrent fn()) {
-  operation = each(1..=300)
-  (outcome, paused) =
-    sim.pause_at_file_operation(operation, 1m, () => run_command("run --for 5m"), _ => meanwhile())
-  if operation == 300 { expect paused is none }  // So no operation was left out.
+  (outcome, _) =
+    pause_at_each_file_operation(300, () => run_command("run --for 5m"), _ => meanwhile())
   expect outcome.exit_code == 0
 }
 
@@ -191,10 +185,8 @@ test "a run that turns partial while its caller is held up still runs" {
 
 test "no power cut can undo a completion that has released another job" {
   on_station([hourly("summary", "run_once")], () => {
-    operation = each(1..=150)
-    (_, was_released) = sim.pause_at_file_operation(
-      operation,
-      1m,
+    (_, was_released) = pause_at_each_file_operation(
+      150,
       () => run_command("run --for 15s"),
       _ => {
         // This caller has time for nothing but `prune`.
@@ -207,7 +199,6 @@ test "no power cut can undo a completion that has released another job" {
       },
     )
 
-    if operation == 150 { expect was_released is none }  // So no operation was left out.
     if was_released == true { expect run_command("run --for 5m") == CommandResult {} }
   })
 }
@@ -215,7 +206,7 @@ test "no power cut can undo a completion that has released another job" {
 test "--only runs a job and those that it waits for, directly or not, and no others" {
   mail = waiting(hourly("mail", "catch_up"), ["summary"])
   on_station([hourly("log", "catch_up"), prune(["upload"]), upload(), summary(), mail], () => {
-    if each(false, true) { write_file("/var/lib/chores/jobs/log/progress.json", "") }
+    if each(false, true) { write_file(progress_file("log"), "") }
     outcome = run_command("run --for 5m --only prune")
     expect outcome.exit_code == 0 and outcome.stderr == ""
     expect Work.runs.map(line => copy line[..1]).join("") == "sususup"
@@ -239,7 +230,7 @@ test "--only overrides neither the offer, the clock nor a wait" {
     expect run_command("run --for 14s --only prune") == CommandResult {}
     move_clock(5h)
     expect run_command("run --for 5m --only prune").exit_code == 3
-    write_file(summary_file, "")
+    write_file(progress_file("summary"), "")
     move_clock(-5h)
     expect run_command("run --for 5m --only prune").exit_code == 1
     expect Work.runs.is_empty()
