@@ -3,8 +3,9 @@ import io
 import tasks
 import server/scenarios { main_host, move_clock, run_command, start_command, wait }
 import ./calls { pause_at_each_file_operation }
+import ./entries { hourly }
 import ./layout { clock_lock }
-import ./station { Observer, Work, hourly, on_station, reboot }
+import ./station { Observer, Work, on_station, reboot }
 
 with scenarios, Work = Observer {}
 

@@ -1,17 +1,20 @@
 // The owner's cases. Each period is 20 years long.
 import server/scenarios { CommandResult, move_clock, run_command, start_command, wait, write_file }
+import ./entries { Entry, hourly }
 import ./layout { progress_file }
-import ./station { Observer, Work, hourly, on_new_station, on_station, waiting }
+import ./station { Observer, Work, on_new_station, on_station }
 
 with scenarios, Work = Observer {}
 
-fn job(name: Str, after: [Str] = [], from: Int = 1980, missed: Str = "catch_up") -> Text {
-  waiting(hourly(name, missed, deletes: name == "prune"), after)
-    .replace("2027-03-01T06", "{from}-01-01T00")
-    .replace(`"1h"`, `"7305d"`)
+fn job(name: Str, after: [Text] = [], from: Int = 1980, missed: Str = "catch_up") -> Entry {
+  Entry {
+    ..hourly(name, missed, deletes: name == "prune", after: after),
+    from: "{from}-01-01T00:00:00Z",
+    period: "7305d",
+  }
 }
 
-fn once(name: Str, after: [Str] = [], from: Int = 1980) -> Text {
+fn once(name: Str, after: [Text] = [], from: Int = 1980) -> Entry {
   job(name, after, from, "run_once")
 }
 
@@ -21,7 +24,7 @@ fn done(name: Str, start: Int, end: Int) -> Text {
 
 fn both(start: Int, end: Int) -> Text { done("summary", start, end) + done("upload", start, end) }
 
-fn chain() -> List<Text> {
+fn chain() -> List<Entry> {
   [once("prune", ["summary", "upload"]), job("upload", ["summary"]), job("summary")]
 }
 
@@ -183,8 +186,9 @@ const unconfirmed = """
   """
 
 test "a period's start and end are printed with their fraction of a second" {
-  survey = job("survey", from: 2030).replace(":00Z", ":00.25Z")
-  on_new_station([job("summary").replace(":00Z", ":00.5Z"), survey], () => {
+  overdue = Entry { ..job("summary"), from: "1980-01-01T00:00:00.5Z" }
+  not_due = Entry { ..job("survey"), from: "2030-01-01T00:00:00.25Z" }
+  on_new_station([overdue, not_due], () => {
     listing = """
       JOB      OWED  SINCE                   NEEDS  STATUS
       summary     2  1980-01-01T00:00:00.5Z    30s  held
@@ -205,7 +209,7 @@ test "a period's start and end are printed with their fraction of a second" {
 }
 
 test "NEEDS is the true sum, even if no Duration could hold it" {
-  on_new_station([job("summary").replace("15s", "10000000d")], () => {
+  on_new_station([Entry { ..job("summary"), time_limit: "10000000d" }], () => {
     listing = """
       JOB      OWED  SINCE                     NEEDS  STATUS
       summary     2  1980-01-01T00:00:00Z  20000000d  held

@@ -1,7 +1,8 @@
 // Generated sets of jobs that wait for one another, judged by a model of the rules. Times are whole
 // hours of one day.
 import server/scenarios { run_command, wait }
-import ./station { Observer, Work, hourly, on_station, waiting }
+import ./entries { Entry, at_hour, hourly }
+import ./station { Observer, Work, on_station }
 
 with scenarios, Work = Observer {}
 
@@ -41,11 +42,13 @@ fn Model.new(drafts: [Draft]) -> Model {
   Model { chores }
 }
 
-fn Chore.entry(self) -> Text {
-  job = hourly(@id.name, if @draft.runs_once { "run_once" } else { "catch_up" })
-    .replace("T06", "T0{@draft.from}")
-    .replace(`"1h"`, "\"{@draft.hours}h\"")
-  waiting(job, @after.map(other => other.name))
+fn Chore.entry(self) -> Entry {
+  Entry {
+    ..hourly(@id.name, if @draft.runs_once { "run_once" } else { "catch_up" }),
+    from: at_hour(@draft.from),
+    period: "{@draft.hours}h",
+    after: @after.map(other => Text(other.name)),
+  }
 }
 
 fn Model.behind(self, chore: Chore, end: Int) -> List<Id> {
@@ -83,19 +86,17 @@ fn Model.check_skip(edit self, skip: Skip) {
   chore = @chores[Int(skip.id)]
   start = skip.hour else chore.reached
   Work.runs = []
-  outcome = run_command("skip {skip.id.name} {timestamp(start)}")
+  outcome = run_command("skip {skip.id.name} {at_hour(start)}")
   expect Work.runs.is_empty()
 
   if start == chore.reached and @owed(chore).first() is some(end) {
-    line = "{skip.id.name}: skipped {timestamp(start)} to {timestamp(end)}\n"
+    line = "{skip.id.name}: skipped {at_hour(start)} to {at_hour(end)}\n"
     expect outcome.exit_code == 0 and outcome.stdout == line
     @chores[Int(skip.id)].reached = end
   } else {
     expect outcome.exit_code == 1 and outcome.stderr.contains("not skipped")
   }
 }
-
-fn timestamp(hour: Int) -> Text { "2027-03-01T{hour.zero_pad(2)}:00:00Z" }
 
 fn Model.check_call(edit self, call: Call) {
   Work.runs = []

@@ -1,5 +1,25 @@
-const prune = `{"name": "prune", "from": "1970-01-01T06:00:00+05:00", "period": "7d", `
-  + `"missed": "run_once", "deletes": true, "time_limit": "1m30s", "command": "rm old"}`
+// A field's name, and its value in JSON, or none to leave it out.
+type Field = (Str, Str?)
+
+// Writes an entry for the jobs file, with some of its fields changed or added.
+fn prune(changes: [Field] = []) -> Text {
+  usual: List<Field> = [
+    ("name", `"prune"`),
+    ("from", `"1970-01-01T06:00:00+05:00"`),
+    ("period", `"7d"`),
+    ("missed", `"run_once"`),
+    ("deletes", "true"),
+    ("time_limit", `"1m30s"`),
+    ("command", `"rm old"`),
+  ]
+
+  var fields = Map<Text, Text>()
+  for (name, value) in usual + changes {
+    if value is some(given) { fields[name] = given } else { fields.retain((key, _) => key != name) }
+  }
+
+  "\{" + fields.map((name, value) => "\"{name}\": {value}").join(", ") + "}"
+}
 
 fn listing(entries: Str) -> Text { `{"jobs": [` + entries + "]}" }
 
@@ -11,7 +31,7 @@ fn problem_with(entries: Str) -> Text {
 test "reads a job" {
   weekly = Schedule { from: Moment.epoch() + 1h, length: 168h, missed: :run_once }
   job = Job { name: "prune", schedule: weekly, time_limit: 90s, deletes: true, command: "rm old" }
-  expect parse(listing(prune)) == Config { longest_shutdown: 72h, jobs: [job] }
+  expect parse(listing(prune())) == Config { longest_shutdown: 72h, jobs: [job] }
 }
 
 test "reads the longest shutdown" {
@@ -19,40 +39,39 @@ test "reads the longest shutdown" {
 }
 
 test "a mistake is refused, and its field is named" {
-  (right, wrong, field) = each(
-    ("prune", "../prune", "name"),
-    ("prune", "", "name"),
-    ("+05:00", "", "from"),
-    ("7d", "0s", "period"),
-    ("7d", "weekly", "period"),
-    ("run_once", "never", "missed"),
-    (`"deletes": true,`, "", "deletes"),
-    ("1m30s", "-1m", "time_limit"),
-    ("rm old", " ", "command"),
-    ("rm old", `rm\u0000old`, "command"),
+  mistake: Field = each(
+    ("name", `"../prune"`),
+    ("name", `""`),
+    ("from", `"1970-01-01T06:00:00"`),
+    ("period", `"0s"`),
+    ("period", `"weekly"`),
+    ("missed", `"never"`),
+    ("deletes", none),
+    ("time_limit", `"-1m"`),
+    ("command", `" "`),
+    ("command", `"rm\u0000old"`),
   )
-  expect problem_with(prune.replace(right, wrong)).contains(field)
+  expect problem_with(prune([mistake])).contains(mistake.0)
 }
 
 test "two jobs can't share a name" {
-  expect problem_with("{prune}, {prune}").contains("can't have two jobs of one name")
+  expect problem_with("{prune()}, {prune()}").contains("can't have two jobs of one name")
 }
 
 test "an unknown field is refused, and its place is given" {
-  expect problem_with(prune.replace(`"deletes"`, `"user": "root", "deletes"`))
-    == `"jobs[0]": line 1: the name at column 104 isn't allowed here`
+  expect problem_with(prune([("user", `"root"`)]))
+    == `"jobs[0]": line 1: the name at column 165 isn't allowed here`
 }
 
 // Each pair is a job's name and what's inside its `after`.
 fn waiting(entries: [(Str, Str)]) -> Text {
-  entries
-    .map(((name, after)) => { prune.replace(`"prune"`, "\"{name}\", \"after\": [{after}]") })
-    .join(",")
+  entries.map(((name, after)) => prune([("name", "\"{name}\""), ("after", "[{after}]")])).join(",")
 }
 
 test "a job waits for others wherever they're listed, and a repeated name counts once" {
   entries = waiting([("a", ""), ("b", `"prune", "a", "prune"`)])
-  parsed = parse(listing("{entries}, {prune.replace("T06", "T09")}"))
+  later = prune([("from", `"1970-01-01T09:00:00+05:00"`)])
+  parsed = parse(listing("{entries}, {later}"))
   expect parsed.jobs[0].after.is_empty()
   expect parsed.jobs[1].after == [
     Prerequisite { name: "prune", from: Moment.epoch() + 4h },

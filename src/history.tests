@@ -2,8 +2,9 @@
 import time
 import server/scenarios { move_clock, run_command, start_command, wait, write_file }
 import ./calls { clock }
+import ./entries { jobs_file, one_of_each }
 import ./layout { jobs_path }
-import ./station { Observer, Work, hourly, jobs_file, on_station, reboot, suspend }
+import ./station { Observer, Work, on_station, reboot, suspend }
 
 with scenarios, Work = Observer {}
 
@@ -204,12 +205,7 @@ fn Model.check(edit self, call: Call) {
 
 fn check_history(history: [(Event, Call)]) {
   on_station([], () => {
-    jobs = [
-      hourly("log", "catch_up"),
-      hourly("prune", "run_once", deletes: true),
-      hourly("sync", "run_once"),
-    ]
-    write_file(jobs_path, jobs_file(jobs, "{longest_shutdown}"))
+    write_file(jobs_path, jobs_file(one_of_each(), "{longest_shutdown}"))
 
     var model = Model {}
     for (event, call) in history {

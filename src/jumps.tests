@@ -1,10 +1,9 @@
 // What runs when the machine is switched off, and when its clock jumps.
 import server/scenarios { move_clock, run_command, start_command, wait, write_file }
 import ./calls { offer }
+import ./entries { jobs_file, one_of_each }
 import ./layout { anchor_file, jobs_path }
-import ./station {
-  Observer, Work, jobs_file, on_new_station, on_station, one_of_each, reboot, suspend,
-}
+import ./station { Observer, Work, on_new_station, on_station, reboot, suspend }
 
 with scenarios, Work = Observer {}
 

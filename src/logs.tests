@@ -4,8 +4,9 @@ import system
 import server/scenarios {
   main_host, move_clock, read_file_bytes, run_command, set_disk_fault, start_command, wait,
 }
+import ./entries { hourly }
 import ./layout { log_file }
-import ./station { Observer, Work, hourly, on_station, output, reboot }
+import ./station { Observer, Work, on_station, output, reboot }
 
 with scenarios, Work = Observer {}
 

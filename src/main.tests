@@ -1,7 +1,8 @@
 // What callers and the technician see of each command.
 import server/scenarios { CommandResult, read_file, run_command }
+import ./entries { hourly }
 import ./layout { anchor_file }
-import ./station { Observer, Work, hourly, on_new_station, on_station, waiting }
+import ./station { Observer, Work, on_new_station, on_station }
 
 with scenarios, Work = Observer {}
 
@@ -51,7 +52,7 @@ test "an unknown name or a cycle in `after` exits with 2, and starts nothing" {
     ("sumary", `prune waits for "sumary", but no job has that name`),
     ("prune", "these jobs wait for themselves, in a cycle: prune"),
   )
-  on_station([hourly("log", "catch_up"), waiting(hourly("prune", "run_once"), [name])], () => {
+  on_station([hourly("log", "catch_up"), hourly("prune", "run_once", after: [name])], () => {
     expect run_command(each("run --for 5m", "report"))
       == CommandResult { exit_code: 2, stderr: "chores: /etc/chores.json: {problem}\n" }
     expect Work.runs.is_empty()

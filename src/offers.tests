@@ -2,8 +2,9 @@
 import json
 import server/scenarios { CommandResult, read_file, run_command, wait, write_file }
 import ./calls { pause_at_each_file_operation }
+import ./entries { hourly, one_of_each }
 import ./layout { progress_file, work_folder }
-import ./station { Observer, Work, hourly, on_station, one_of_each }
+import ./station { Observer, Work, on_station }
 
 with scenarios, Work = Observer {}
 

@@ -3,8 +3,9 @@ import server/scenarios {
   main_host, move_clock, read_file, run_command, start_command, wait, write_file,
 }
 import ./calls { clock, offer }
+import ./entries { one_of_each }
 import ./layout { anchor_file, refusal_file }
-import ./station { Observer, Work, on_new_station, on_station, one_of_each, reboot }
+import ./station { Observer, Work, on_new_station, on_station, reboot }
 
 with scenarios, Work = Observer {}
 

@@ -3,12 +3,13 @@ import server/scenarios {
   CommandResult, move_clock, run_command, set_disk_fault, start_command, wait, write_file,
 }
 import ./calls { pause_at_each_file_operation }
+import ./entries { Entry, hourly, jobs_file, prune, summary, upload }
 import ./layout { jobs_path, progress_file }
-import ./station { Observer, Work, hourly, jobs_file, on_new_station, on_station, reboot, waiting }
+import ./station { Observer, Work, on_new_station, on_station, reboot }
 
 with scenarios, Work = Observer {}
 
-fn two_jobs() -> List<Text> { [hourly("log", "catch_up"), hourly("sync", "run_once")] }
+fn two_jobs() -> List<Entry> { [hourly("log", "catch_up"), hourly("sync", "run_once")] }
 
 fn last_rows(exit_code: Int) -> List<Text> {
   outcome = run_command("report")
@@ -110,12 +111,8 @@ test "goes on past a full disk and a damaged file" {
 }
 
 // `upload` waits for `summary`, and `prune` for both.
-fn chain() -> List<Text> {
-  [
-    hourly("summary", "catch_up"),
-    waiting(hourly("upload", "catch_up"), ["summary"]),
-    waiting(hourly("prune", "run_once", deletes: true), ["upload", "summary", "upload"]),
-  ]
+fn chain() -> List<Entry> {
+  [summary(), upload(), prune(["upload", "summary", "upload"])]
 }
 
 test "names just the jobs that keep back the oldest period, in the order of `after`" {
@@ -185,10 +182,13 @@ test "the clock's own messages keep whole seconds" {
 type Past = Moment where it <= Moment.from_seconds(1_800_000_000)
 type Span = Duration where it >= 1s
 
-fn drawn_job(from: Past, period: Span, time_limit: Span) -> Text {
-  hourly("log", "catch_up", time_limit: "{time_limit.micros()}us")
-    .replace("2027-03-01T06:00:00Z", "{from}")
-    .replace(`"1h"`, "\"{period.micros()}us\"")
+fn drawn_job(from: Past, period: Span, time_limit: Span) -> Entry {
+  Entry {
+    ..hourly("log", "catch_up"),
+    from: "{from}",
+    period: "{period.micros()}us",
+    time_limit: "{time_limit.micros()}us",
+  }
 }
 
 fn log_row() -> List<Text> { last_rows(0)[1].words().map(word => copy word) }

@@ -5,17 +5,15 @@ import server/scenarios {
   CommandResult, main_host, move_clock, read_file, run_command, start_command, wait, write_file,
 }
 import ./calls { pause_at_each_file_operation, runs }
+import ./entries { Entry, hourly, jobs_file, summary, upload }
 import ./layout { anchor_file, jobs_path, log_file, progress_file }
-import ./station { Observer, Work, hourly, jobs_file, on_new_station, on_station, reboot, waiting }
+import ./station { Observer, Work, on_new_station, on_station, reboot }
 
 with scenarios, Work = Observer {}
 
 const skip_first = "skip summary 2027-03-01T06:00:00Z"
 const first_skipped = "summary: skipped 2027-03-01T06:00:00Z to 2027-03-01T07:00:00Z\n"
 const all_runs: List<Text> = ["summary 06 07", "summary 07 08", "summary 08 09"]
-
-fn summary() -> Text { hourly("summary", "catch_up") }
-fn upload() -> Text { waiting(hourly("upload", "catch_up"), ["summary"]) }
 
 fn last_row() -> Text {
   run_command("report").stdout.lines().last_items(1)[0].words().list().join(" ")
@@ -90,7 +88,7 @@ test "a skip that's repeated gives up no second period" {
 }
 
 test "a period can't be skipped until it has ended" {
-  on_station([summary().replace(`"1h"`, `"3h1m"`)], () => {
+  on_station([Entry { ..summary(), period: "3h1m" }], () => {
     expect run_command(skip_first) == refused("the job owes no period")
     wait(1m)
     expect run_command(skip_first).exit_code == 0
@@ -98,7 +96,7 @@ test "a period can't be skipped until it has ended" {
 }
 
 test "a refusal gives a start exactly, so that it can be copied" {
-  on_station([summary().replace("06:00:00Z", "06:00:00.125Z")], () => {
+  on_station([Entry { ..summary(), from: "2027-03-01T06:00:00.125Z" }], () => {
     expect run_command(skip_first) == oldest_is("2027-03-01T06:00:00.125Z")
     expect run_command("skip summary 2027-03-01T06:00:00.125Z").exit_code == 0
   })
@@ -158,7 +156,7 @@ test "an unknown job, an unreadable time or a mistake in the jobs exits with 2" 
     }
 
     expect run_command("skip summary yesterday").exit_code == 2
-    write_file(jobs_path, jobs_file([waiting(summary(), ["upload"]), upload()]))
+    write_file(jobs_path, jobs_file([Entry { ..summary(), after: ["upload"] }, upload()]))
     expect run_command(skip_first).exit_code == 2
     expect read_file(progress_file("summary")) is none
   })

@@ -1,11 +1,11 @@
 // A simulated station for tests that run the real main. Its clock starts at 2027-03-01 09:00.
 import io
-import json
 import sockets
 import system
 import tasks
 import unix
 import server/scenarios { main_host, move_clock, power_loss, read_file, run_command, write_file }
+import ./entries { Entry, jobs_file }
 import ./layout { jobs_path }
 import ./main
 
@@ -116,30 +116,7 @@ fn shell() -> u8 {
   if works and slept is :woke { 0 } else { 1 }
 }
 
-// An hourly job, which owes three periods when the test starts.
-pub fn hourly(name: Str, missed: Str, deletes: Bool = false, time_limit: Str = "15s") -> Text {
-  json.object()
-    .put("name", name)
-    .put("from", "2027-03-01T06:00:00Z")
-    .put("period", "1h")
-    .put("missed", missed)
-    .put("deletes", deletes)
-    .put("time_limit", time_limit)
-    .put("command", "work")
-    .finish()
-}
-
-// The same job, waiting for the ones that are named.
-pub fn waiting(job: Str, after: [Str]) -> Text {
-  names = after.map(name => "\"{name}\"").join(", ")
-  job.trim_suffix("}") + `, "after": [` + names + "]}"
-}
-
-pub fn jobs_file(jobs: [Text], longest_shutdown: Str = "3d") -> Text {
-  `{"longest_shutdown": "` + longest_shutdown + `", "jobs": [` + jobs.join(",") + "]}"
-}
-
-pub fn on_new_station(jobs: [Text], scene: fn()) {
+pub fn on_new_station(jobs: [Entry], scene: fn()) {
   scenarios.run(
     chores,
     autostart: false,
@@ -150,7 +127,7 @@ pub fn on_new_station(jobs: [Text], scene: fn()) {
 }
 
 // The same, with the clock confirmed.
-pub fn on_station(jobs: [Text], scene: fn()) {
+pub fn on_station(jobs: [Entry], scene: fn()) {
   on_new_station(jobs, () => {
     expect run_command("confirm 2027-03-01T09:00:00Z").exit_code == 0
     scene()
@@ -168,12 +145,4 @@ pub fn reboot(clock_change: Duration) {
 pub fn suspend(length: Duration) {
   Work.sleep(length)
   move_clock(length)
-}
-
-pub fn one_of_each() -> List<Text> {
-  [
-    hourly("log", "catch_up"),
-    hourly("prune", "run_once", deletes: true),
-    hourly("sync", "run_once"),
-  ]
 }

@@ -1,13 +1,14 @@
 // Which job goes first, when callers overlap.
 import server/scenarios { run_command, start_command, wait, write_file }
+import ./entries { Entry, hourly }
 import ./layout { turn_file }
-import ./station { Observer, Work, hourly, on_station }
+import ./station { Observer, Work, on_station }
 
 with scenarios, Work = Observer {}
 
 // It owes more periods than any test here can run.
-fn backlog(name: Str, time_limit: Str = "15s") -> Text {
-  hourly(name, "catch_up", time_limit: time_limit).replace("2027-03", "2027-02")
+fn backlog(name: Str, time_limit: Str = "15s") -> Entry {
+  Entry { ..hourly(name, "catch_up"), from: "2027-02-01T06:00:00Z", time_limit }
 }
 
 fn started() -> List<Text> { Work.runs.map(line => copy line.cut(' ').0) }

@@ -4,14 +4,14 @@ import server/scenarios {
   CommandResult, move_clock, read_file, run_command, start_command, wait, write_file,
 }
 import ./calls { pause_at_each_file_operation, runs }
+import ./entries { Entry, at_hour, hourly, jobs_file, prune, summary, upload }
 import ./layout { jobs_path, progress_file }
-import ./station { Observer, Work, hourly, jobs_file, on_station, reboot, waiting }
+import ./station { Observer, Work, on_station, reboot }
 
 with scenarios, Work = Observer {}
 
-fn summary() -> Text { hourly("summary", "catch_up") }
-fn upload() -> Text { waiting(hourly("upload", "catch_up"), ["summary"]) }
-fn prune(after: [Str]) -> Text { waiting(hourly("prune", "run_once", deletes: true), after) }
+// A summary that has reached this hour without running.
+fn summary_from(hour: Int) -> Entry { Entry { ..summary(), from: at_hour(hour) } }
 
 test "a catch-up job follows another a period at a time, wherever it's listed" {
   on_station(each([upload(), summary()], [summary(), upload()]), () => {
@@ -63,7 +63,7 @@ test "a run that's under way or interrupted releases nothing, and nobody stays f
 test "a later `from` releases those that wait, even if it's past the saved progress" {
   on_station([summary()], () => {
     expect run_command("run --for {each(0s, 15s)}").exit_code == 0
-    write_file(jobs_path, jobs_file([summary().replace("T06", "T08"), upload()]))
+    write_file(jobs_path, jobs_file([summary_from(8), upload()]))
     Work.runs = []
     Work.broken = Set.of(["summary"])
     expect run_command("run --for 5m").exit_code == 1
@@ -72,7 +72,7 @@ test "a later `from` releases those that wait, even if it's past the saved progr
 }
 
 test "a job whose progress can't be used has reached nothing, not even its `from`" {
-  on_station([upload(), prune(["summary"]), summary().replace("T06", "T09")], () => {
+  on_station([upload(), prune(["summary"]), summary_from(9)], () => {
     write_file(progress_file("summary") + each("", "/inside"), "")
     outcome = run_command("run --for 5m")
     expect outcome.exit_code == 1 and outcome.stderr.lines().size == 1
@@ -81,7 +81,7 @@ test "a job whose progress can't be used has reached nothing, not even its `from
 }
 
 test "progress that's damaged during a round stops a job that it had released" {
-  on_station([hourly("sync", "run_once"), upload(), summary().replace("T06", "T09")], () => {
+  on_station([hourly("sync", "run_once"), upload(), summary_from(9)], () => {
     caller = start_command("run --for 5m")
     wait(5s)
     write_file(progress_file("summary"), "")
@@ -91,7 +91,7 @@ test "progress that's damaged during a round stops a job that it had released" {
 }
 
 test "a job that's held keeps back those that wait for it, beyond what it has reached" {
-  on_station([summary(), waiting(hourly("mail", "run_once"), ["summary"])], () => {
+  on_station([summary(), hourly("mail", "run_once", after: ["summary"])], () => {
     expect run_command("run --for 15s").exit_code == 0
     move_clock(5h)
     expect run_command("run --for 5m").exit_code == 3
@@ -139,9 +139,9 @@ test "a partial run doesn't wait for a job that another caller has" {
 }
 
 test "work that a partial run releases goes before the next partial run" {
-  mail = waiting(hourly("mail", "run_once"), ["summary"])
-  check = waiting(hourly("check", "catch_up"), ["prune"])
-  too_long = hourly("summary", "catch_up", time_limit: "1h").replace("T06", "T08")
+  mail = hourly("mail", "run_once", after: ["summary"])
+  check = hourly("check", "catch_up", after: ["prune"])
+  too_long = Entry { ..summary_from(8), time_limit: "1h" }
   on_station([prune(["summary"]), mail, check, too_long], () => {
     expect run_command("run --for 5m").exit_code == 0
     expect runs() == ["prune 06 08", "check 06 07", "check 07 08", "mail 06 08"]
@@ -149,14 +149,11 @@ test "work that a partial run releases goes before the next partial run" {
 }
 
 test "a run that only the clock cuts short isn't partial" {
-  on_station(
-    [prune(["summary"]), hourly("log", "catch_up"), summary().replace("T06", "T08")],
-    () => {
-      move_clock(-1h)
-      expect run_command("run --for 5m").exit_code == 3
-      expect runs() == ["prune 06 08", "log 06 07", "log 07 08"]
-    },
-  )
+  on_station([prune(["summary"]), hourly("log", "catch_up"), summary_from(8)], () => {
+    move_clock(-1h)
+    expect run_command("run --for 5m").exit_code == 3
+    expect runs() == ["prune 06 08", "log 06 07", "log 07 08"]
+  })
 }
 
 // Holds a caller up before each of its file operations in turn, while something else happens.
@@ -175,7 +172,7 @@ test "wherever a caller is overtaken, it runs the job that the other has release
 }
 
 test "a run that turns partial while its caller is held up still runs" {
-  too_long = hourly("summary", "catch_up", time_limit: "1h").replace("T06", "T09")
+  too_long = Entry { ..summary_from(9), time_limit: "1h" }
   on_station([prune(["summary"]), too_long], () => {
     wait(1h - 5s, jumps: 1)
     run_held_up(() => wait(10s))
@@ -204,7 +201,7 @@ test "no power cut can undo a completion that has released another job" {
 }
 
 test "--only runs a job and those that it waits for, directly or not, and no others" {
-  mail = waiting(hourly("mail", "catch_up"), ["summary"])
+  mail = hourly("mail", "catch_up", after: ["summary"])
   on_station([hourly("log", "catch_up"), prune(["upload"]), upload(), summary(), mail], () => {
     if each(false, true) { write_file(progress_file("log"), "") }
     outcome = run_command("run --for 5m --only prune")
@@ -238,7 +235,7 @@ test "--only overrides neither the offer, the clock nor a wait" {
 }
 
 test "a job that --only leaves out doesn't hold up a partial run" {
-  too_long = hourly("summary", "catch_up", time_limit: "1h").replace("T06", "T08")
+  too_long = Entry { ..summary_from(8), time_limit: "1h" }
   on_station([hourly("log", "catch_up"), prune(["summary"]), too_long], () => {
     expect run_command("run --for 5m --only prune").exit_code == 0
     expect runs() == ["prune 06 08"]
@@ -278,7 +275,7 @@ test "after a kill, a power cut or a bad disk, no period is summarized once it's
   set_time_limit(120s)
 
   // Each job owes one period, so a step of the clock can't split its run.
-  on_station([summary(), prune(["summary"])].map(job => job.replace(`"1h"`, `"3h"`)), () => {
+  on_station([summary(), prune(["summary"])].map(job => Entry { ..job, period: "3h" }), () => {
     _ = simulate(() => run_command("run --for 5m"))
     reboot(1m)
     expect run_command("run --for 5m").exit_code == 0
