@@ -32,3 +32,9 @@ pub fn pause_at_each_file_operation<A, B>(
   if operation == bound { expect results.1 is none }  // So no operation was left out.
   results
 }
+
+// Expects the command to exit with this code, and to print only an error that has these words.
+pub fn expect_error(command: Str, exit_code: Int, words: Str) {
+  outcome = run_command(command)
+  expect outcome.exit_code == exit_code and outcome.stdout == "" and outcome.stderr.contains(words)
+}

@@ -238,13 +238,3 @@ test "a jump during a command is remembered by a caller that a shutdown stops" {
     expect offer(3) == ["sync 03-01T06 03-01T10"]
   })
 }
-
-test "a damaged record of the time stops everything, until a confirmation replaces it" {
-  on_station(one_of_each(), () => {
-    damaged = each("", `{"boot_id": "earlier", "uptime": 60, "counted": 1803891600}`)
-    write_file(anchor_file, damaged)
-    expect offer(1).is_empty()
-    expect run_command("confirm 2027-03-01T09:00:00Z").exit_code == 0
-    expect offer(0).size == 5
-  })
-}

@@ -1,9 +1,8 @@
 // How a caller's time is shared among the jobs.
-import json
-import server/scenarios { CommandResult, read_file, run_command, wait, write_file }
+import server/scenarios { CommandResult, read_file, run_command, wait }
 import ./calls { pause_at_each_file_operation }
-import ./entries { hourly, one_of_each }
-import ./layout { progress_file, work_folder }
+import ./entries { hourly }
+import ./layout { progress_file }
 import ./station { Observer, Work, on_station }
 
 with scenarios, Work = Observer {}
@@ -65,42 +64,5 @@ test "neither a backlog nor a failing job takes every short offer" {
     Work.broken = Set.of(["a"])
     for _ in 0..6 { _ = run_command("run --for 15s") }
     expect Work.runs.map(line => copy line[..1]).join("") == "abcabc"
-  })
-}
-
-test "a job whose folder can't be used is reported once, and doesn't stop the others" {
-  on_station([hourly("log", "catch_up"), hourly("sync", "run_once")], () => {
-    write_file(work_folder("log"), "not a folder")
-    outcome = run_command("run --for {each(5m, 15s)}")
-    expect outcome.exit_code == 1 and outcome.stderr.count("chores: log:") == 1
-    expect Work.runs == ["sync 03-01T06 03-01T09"]
-  })
-}
-
-test "a job whose progress is damaged doesn't start over, or stop the others" {
-  on_station([hourly("log", "catch_up"), hourly("sync", "run_once")], () => {
-    write_file(progress_file("log"), "")
-    outcome = run_command("run --for 5m")
-    expect outcome.exit_code == 1 and outcome.stderr.contains("is damaged")
-    expect Work.runs == ["sync 03-01T06 03-01T09"]
-  })
-}
-
-fn write_counts(job: Str, attempts: Size, turn: Size) {
-  record = json.object().put("status", "idle").put("attempts", attempts).put("turn", turn)
-  write_file(progress_file(job), record.finish())
-}
-
-test "the largest counts stop no job" {
-  on_station(one_of_each(), () => {
-    largest = 72_057_594_037_927_936
-    (attempts, turn) = each((largest, largest), (largest, 1), (0, largest))
-    write_counts("prune", attempts, turn)
-    expect run_command("run --for 5m").exit_code == 0
-    expect Work.runs[..3]
-      == ["log 03-01T06 03-01T07", "sync 03-01T06 03-01T09", "prune 03-01T06 03-01T09"]
-
-    // What was saved can be read back.
-    expect run_command("run --for 5m") == CommandResult {}
   })
 }

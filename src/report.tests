@@ -3,6 +3,7 @@ import server/scenarios {
   CommandResult, move_clock, run_command, set_disk_fault, start_command, wait, write_file,
 }
 import ./calls { pause_at_each_file_operation }
+import ./decades { long_catch_up }
 import ./entries { Entry, hourly, jobs_file, prune, summary, upload }
 import ./layout { jobs_path, progress_file }
 import ./station { Observer, Work, on_new_station, on_station, reboot }
@@ -236,5 +237,46 @@ test "NEEDS adds up any limits, to the second" (from: Past, period: Span, time_l
     }
 
     expect seconds == i128(time_limit.micros()) * owed / 1_000_000
+  })
+}
+
+const unconfirmed = """
+  The clock has never been confirmed, so no job runs.
+  Set the clock if it's wrong, then run `chores confirm TIME` with the real time.
+
+
+  """
+
+test "a period's start and end are printed with their fraction of a second" {
+  overdue = Entry { ..long_catch_up("summary"), from: "1980-01-01T00:00:00.5Z" }
+  not_due = Entry { ..long_catch_up("survey"), from: "2030-01-01T00:00:00.25Z" }
+  on_new_station([overdue, not_due], () => {
+    listing = """
+      JOB      OWED  SINCE                   NEEDS  STATUS
+      summary     2  1980-01-01T00:00:00.5Z    30s  held
+      survey      0  -                           -  next due 2050-01-01T00:00:00.25Z
+
+      """
+    expect run_command("report") == CommandResult { exit_code: 3, stdout: unconfirmed + listing }
+
+    expect run_command("confirm 2027-03-01T09:00:00Z").exit_code == 0
+    expect run_command("skip summary 1980-01-01T00:00:00.5Z") == CommandResult {
+      stdout: "summary: skipped 1980-01-01T00:00:00.5Z to 2000-01-01T00:00:00.5Z\n",
+    }
+
+    expect run_command("run --for 1m") == CommandResult {
+      stdout: "summary: done 2000-01-01T00:00:00.5Z to 2020-01-01T00:00:00.5Z\n",
+    }
+  })
+}
+
+test "NEEDS is the true sum, even if no Duration could hold it" {
+  on_new_station([Entry { ..long_catch_up("summary"), time_limit: "10000000d" }], () => {
+    listing = """
+      JOB      OWED  SINCE                     NEEDS  STATUS
+      summary     2  1980-01-01T00:00:00Z  20000000d  held
+
+      """
+    expect run_command("report") == CommandResult { exit_code: 3, stdout: unconfirmed + listing }
   })
 }

@@ -4,7 +4,8 @@ import tasks
 import server/scenarios {
   CommandResult, main_host, move_clock, read_file, run_command, start_command, wait, write_file,
 }
-import ./calls { pause_at_each_file_operation, runs }
+import ./calls { expect_error, pause_at_each_file_operation, runs }
+import ./decades { both_done, done, long_chain, long_run_once }
 import ./entries { Entry, hourly, jobs_file, summary, upload }
 import ./layout { anchor_file, jobs_path, log_file, progress_file }
 import ./station { Observer, Work, on_new_station, on_station, reboot }
@@ -248,5 +249,50 @@ test "a disk that stops syncing can leave a skip unsafe, but never without a war
     (outcome, is_gone) = skip_on_bad_disk(disk => { disk.syncs_before_failure = syncs })
     if syncs == 20 { expect outcome.exit_code == 0 }  // So no sync was left out.
     expect is_gone == (outcome.exit_code == 0 or outcome.stderr.contains("not skipped for certain"))
+  })
+}
+
+fn skipped(name: Str, start: Int, end: Int) -> CommandResult {
+  CommandResult { stdout: "{name}: skipped {start}-01-01T00:00:00Z to {end}-01-01T00:00:00Z\n" }
+}
+
+fn with_failing_summary(scene: fn()) {
+  on_station(long_chain().reversed(), () => {
+    write_file(
+      progress_file("summary"),
+      `{"status": {"failed": "exited with 1"}, "attempts": 4, "turn": 4}`,
+    )
+    scene()
+  })
+}
+
+test "skipping the bad period frees the whole chain" {
+  with_failing_summary(() => {
+    expect run_command("skip summary 1980-01-01T00:00:00Z") == skipped("summary", 1980, 2000)
+    expect run_command("run --for 1m") == CommandResult {
+      stdout: done("upload", 1980, 2000) + both_done(2000, 2020) + done("prune", 1980, 2020),
+    }
+
+    expect_error("skip summary 2020-01-01T00:00:00Z", 1, "not skipped")
+  })
+}
+
+test "a short period that joins two schedules is skipped by itself" {
+  on_station([long_run_once("beacon", from: 1985)], () => {
+    write_file(
+      progress_file("beacon"),
+      `{"done_until": "2000-01-01T00:00:00Z", "status": "idle", "attempts": 0, "turn": 1}`,
+    )
+    expect run_command("skip beacon 2000-01-01T00:00:00Z") == skipped("beacon", 2000, 2005)
+    expect run_command("run --for 1m") == CommandResult { stdout: done("beacon", 2005, 2025) }
+  })
+}
+
+test "the middle of a period, a misspelled job and a jump each stop a skip" {
+  with_failing_summary(() => {
+    expect_error("skip summary 1990-01-01T00:00:00Z", 1, "not skipped")
+    expect_error("skip sumary 1980-01-01T00:00:00Z", 2, "sumary")
+    move_clock(5h)
+    expect_error("skip summary 1980-01-01T00:00:00Z", 3, "confirm")
   })
 }

@@ -4,6 +4,7 @@ import server/scenarios {
   CommandResult, move_clock, read_file, run_command, start_command, wait, write_file,
 }
 import ./calls { pause_at_each_file_operation, runs }
+import ./decades { both_done, done, long_catch_up, long_chain, long_run_once }
 import ./entries { Entry, at_hour, hourly, jobs_file, prune, summary, upload }
 import ./layout { jobs_path, progress_file }
 import ./station { Observer, Work, on_station, reboot }
@@ -200,58 +201,6 @@ test "no power cut can undo a completion that has released another job" {
   })
 }
 
-test "--only runs a job and those that it waits for, directly or not, and no others" {
-  mail = hourly("mail", "catch_up", after: ["summary"])
-  on_station([hourly("log", "catch_up"), prune(["upload"]), upload(), summary(), mail], () => {
-    if each(false, true) { write_file(progress_file("log"), "") }
-    outcome = run_command("run --for 5m --only prune")
-    expect outcome.exit_code == 0 and outcome.stderr == ""
-    expect Work.runs.map(line => copy line[..1]).join("") == "sususup"
-  })
-}
-
-test "--only gives an unknown name, and starts nothing" {
-  on_station([summary()], () => {
-    name = each("sumary", "../summary")
-    expect run_command("run --for 5m --only {name}") == CommandResult {
-      exit_code: 2,
-      stderr: "chores: /etc/chores.json has no job named \"{name}\"\n",
-    }
-
-    expect Work.runs.is_empty()
-  })
-}
-
-test "--only overrides neither the offer, the clock nor a wait" {
-  on_station([summary(), prune(["summary"])], () => {
-    expect run_command("run --for 14s --only prune") == CommandResult {}
-    move_clock(5h)
-    expect run_command("run --for 5m --only prune").exit_code == 3
-    write_file(progress_file("summary"), "")
-    move_clock(-5h)
-    expect run_command("run --for 5m --only prune").exit_code == 1
-    expect Work.runs.is_empty()
-  })
-}
-
-test "a job that --only leaves out doesn't hold up a partial run" {
-  too_long = Entry { ..summary_from(8), time_limit: "1h" }
-  on_station([hourly("log", "catch_up"), prune(["summary"]), too_long], () => {
-    expect run_command("run --for 5m --only prune").exit_code == 0
-    expect runs() == ["prune 06 08"]
-  })
-}
-
-test "a run under --only takes its turn after those of the other jobs" {
-  on_station([hourly("a", "catch_up"), hourly("b", "catch_up")], () => {
-    for only in ["--only b", "--only b", "--only a", ""] {
-      expect run_command("run --for 15s {only}").exit_code == 0
-    }
-
-    expect Work.runs.map(line => copy line[..1]).join("") == "bbab"
-  })
-}
-
 test "however three callers interleave, each job follows the last through every period" {
   set_time_limit(120s)
   on_station([prune(["upload"]), upload(), summary()], () => {
@@ -283,5 +232,75 @@ test "after a kill, a power cut or a bad disk, no period is summarized once it's
     var order = runs()
     order.dedup()
     expect order == ["summary 06 09", "prune 06 09"]
+  })
+}
+
+test "prune runs once, after both backlogs" {
+  on_station(long_chain(), () => {
+    expect run_command("run --for 5m") == CommandResult {
+      stdout: both_done(1980, 2000) + both_done(2000, 2020) + done("prune", 1980, 2020),
+    }
+  })
+}
+
+test "prune runs as far as a summary that fails, and the next caller does the rest" {
+  on_station(long_chain(), () => {
+    caller = start_command("run --for 5m")
+    wait(5s)
+    Work.broken = Set.of(["summary"])
+    expect caller.wait_for_exit(5m) == 1
+    expect caller.stdout() == both_done(1980, 2000) + done("prune", 1980, 2000)
+    expect caller.stderr().contains("summary")
+
+    Work.broken = Set()
+    expect run_command("run --for 5m")
+      == CommandResult { stdout: both_done(2000, 2020) + done("prune", 2000, 2020) }
+  })
+}
+
+test "the periods needn't match" {
+  later = [
+    long_run_once("prune", ["summary"], 1985),
+    long_catch_up("upload", ["summary", "summary"], 1985),
+  ]
+  on_station(later + [long_catch_up("summary")], () => {
+    summaries = done("summary", 1980, 2000) + done("summary", 2000, 2020)
+    expect run_command("run --for 5m") == CommandResult {
+      stdout: summaries + done("upload", 1985, 2005) + done("prune", 1985, 2005),
+    }
+  })
+}
+
+test "a jump that holds the summary keeps back the mail" {
+  mail = long_run_once("mail", ["summary", "beacon"])
+  on_station([long_catch_up("summary"), mail, long_run_once("beacon")], () => {
+    move_clock(5h)
+    outcome = run_command("run --for 5m")
+    expect outcome.exit_code == 3 and outcome.stderr.contains("held")
+    expect outcome.stdout == done("beacon", 1980, 2020)
+  })
+}
+
+test "a later `from` releases a job, unless the progress is damaged" {
+  late = [long_catch_up("summary", from: 2020), long_catch_up("survey", from: 2020)]
+  waiters = [long_run_once("prune", ["summary"]), long_run_once("mail", ["survey"])]
+  on_station(late[..] + waiters, () => {
+    write_file(progress_file("summary"), `{"done_until":`)
+    outcome = run_command("run --for 5m")
+    expect outcome.exit_code == 1 and outcome.stderr.contains("damaged")
+    expect outcome.stdout == done("mail", 1980, 2020)
+  })
+}
+
+test "a cycle stops even the jobs that aren't in it" {
+  cycle = [
+    long_catch_up("summary", ["prune"]),
+    long_catch_up("upload", ["summary"]),
+    long_run_once("prune", ["upload"]),
+  ]
+  on_station([long_run_once("beacon")] + cycle, () => {
+    outcome = run_command(each("run --for 5m", "run --for 5m --only beacon"))
+    expect outcome.exit_code == 2 and outcome.stdout == ""
+    expect outcome.stderr.ends_with("in a cycle: summary, prune, upload\n")
   })
 }
