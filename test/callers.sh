@@ -1,5 +1,5 @@
 #!/bin/sh
-# Tries the real locks and signals.
+# Tries the real locks, with callers that race or are killed.
 set -e
 . "$(dirname "$0")/helpers.sh"
 
@@ -31,7 +31,7 @@ END
   caller=$!
   await test -s worker
   kill -s $signal $caller
-  flock -w 30 state/jobs/log true
+  flock -w 30 $job_folder true
   if kill -0 "$(cat worker)" 2> /dev/null; then die "after $signal, the worker outlived the lock"; fi
   [ -e warned ] || die "after $signal, the command got no SIGTERM"
   wait $caller || true
@@ -46,7 +46,6 @@ done
 one_job 100 1m <<'END'
 echo "$CHORE_START" >> "$HERE/starts"
 END
-oldest() { chores report | awk '$1 == "log" && $2 > 0 { print $3 }'; }
 while start=$(oldest) && [ -n "$start" ]; do
   chores run --for 1m > /dev/null &
   chores skip log "$start" >> skips 2> out || has out 'not skipped'
@@ -58,50 +57,10 @@ sort -cu periods
 
 # Time spent waiting for the clock's lock comes out of the offer.
 echo true | one_job 1 3s
-flock state/clock sh -c 'touch locked; sleep 5' &
+flock $clock_folder sh -c 'touch locked; sleep 5' &
 await test -e locked
 exits 0 chores run --for 3s
 [ ! -s out ] || die "after its offer had run out: $(cat out)"
 wait
 exits 0 chores run --for 1m
 has out 'log: done'
-
-# Linux drops a terminal's stop signals in an orphaned process group, and timeout makes one that
-# isn't.
-start_caller() {
-  rm -f caller
-  timeout -s KILL 20 sh -c 'echo $$ > caller; exec "$@"' sh \
-    "$PROGRAM" --jobs jobs.json --state state "$@" > out 9<&- &
-  await test -s caller
-}
-
-# A caller that's waiting for the clock's lock sleeps about every millisecond.
-is_waiting() { awk '/^voluntary_ctxt_switches/ { exit $2 < 200 }' "/proc/$1/status"; }
-
-# No signal that a terminal can suspend with stops a caller that holds a job.
-for signal in TSTP TTIN TTOU; do
-  rm -f worker go
-  one_job 1 1m <<'END'
-echo $$ > "$HERE/worker"
-until [ -e "$HERE/go" ]; do sleep 0.1; done
-END
-  start_caller run --for 2m
-  await test -s worker
-  kill -s $signal "$(cat caller)"
-  touch go
-  wait $! || die "a caller with a job didn't finish after SIG$signal"
-  has out 'log: done'
-
-  # Nor any caller that uses the clock's lock. Suspended with that, it would stop every job.
-  echo true | one_job 1 1m
-  start=$(oldest)
-  for action in report "confirm $(utc now)" "run --for 0s" "skip log $start"; do
-    exec 9< state/clock
-    flock 9
-    start_caller $action
-    await is_waiting "$(cat caller)"
-    kill -s $signal "$(cat caller)"
-    exec 9<&-
-    wait $! || die "$action didn't finish after SIG$signal"
-  done
-done

@@ -3,8 +3,6 @@
 set -e
 . "$(dirname "$0")/helpers.sh"
 
-log=state/jobs/log/output.log
-
 one_job 1 1m <<'END'
 echo "$CHORE_NAME has $(($(date -d "$CHORE_END" +%s) - $(date -d "$CHORE_START" +%s))) s"
 echo "input: [$(cat)]" >&2
@@ -13,7 +11,7 @@ END
 echo "the caller's" | exits 0 chores run --for 2m
 has $log 'log has 3600 s'
 has $log 'input: []'
-[ -e state/jobs/log/work/made ]
+[ -e $job_folder/work/made ]
 
 # The log has only the latest command's output.
 echo 'echo "$CHORE_START"' | one_job 2 1m
@@ -42,7 +40,7 @@ until [ -e ready ]; do sleep 0.1; done
 touch exited
 END
 exits 1 chores run --for 2m
-made_at() { date -r "state/jobs/log/work/$1" +%s%3N; }
+made_at() { date -r "$job_folder/work/$1" +%s%3N; }
 waited=$(($(made_at warned) - $(made_at exited)))
 [ $waited -ge 990 ] || die "a leftover process was stopped after $waited ms"
 

@@ -2,6 +2,13 @@
 
 chores() { "$PROGRAM" --jobs jobs.json --state state "$@"; }
 
+clock_folder=state/clock
+anchor=$clock_folder/anchor.json
+
+# These belong to the job that `one_job` lists. Each folder is also a lock.
+job_folder=state/jobs/log
+log=$job_folder/output.log
+
 # Prints a time that date(1) understands, such as "3 hours ago", in RFC 3339.
 utc() { date -u -d "$1" +%Y-%m-%dT%H:%M:%SZ; }
 
@@ -32,6 +39,9 @@ END
   rm -rf state
   exits 0 chores confirm "$(utc now)"
 }
+
+# Prints the start of the oldest period that `log` owes, if any.
+oldest() { chores report | awk '$1 == "log" && $2 > 0 { print $3 }'; }
 
 # Waits up to 30 s for a command to succeed.
 await() {

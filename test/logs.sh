@@ -3,8 +3,6 @@
 set -e
 . "$(dirname "$0")/helpers.sh"
 
-log=state/jobs/log/output.log
-
 seq 3000000 | tail -c 1048576 > end
 is_cut() { cmp end $log || die "after $1, the log has $(wc -c < $log) bytes"; }
 
@@ -32,9 +30,9 @@ caller=$!
 await test -e ready
 kill -s TERM $caller
 exits 143 wait $caller
-flock -w 30 state/jobs/log true
+flock -w 30 $job_folder true
 [ "$(wc -c < $log)" = 1048576 ] || die "after a signal, the log has $(wc -c < $log) bytes"
-has state/jobs/log/progress.json 'was stopped with its caller'
+has $job_folder/progress.json 'was stopped with its caller'
 
 # Both streams count.
 echo 'head -c 3000000 /dev/zero; echo END >&2' | one_job 1 1m

@@ -1,7 +1,47 @@
 #!/bin/sh
-# Calls from scripts that a real terminal suspends.
+# Tries to suspend callers: first by a terminal's signals, and then in a real terminal.
 set -e
 . "$(dirname "$0")/helpers.sh"
+
+# Linux drops a terminal's stop signals in an orphaned process group, and timeout makes one that
+# isn't.
+start_caller() {
+  rm -f caller
+  timeout -s KILL 20 sh -c 'echo $$ > caller; exec "$@"' sh \
+    "$PROGRAM" --jobs jobs.json --state state "$@" > out 9<&- &
+  await test -s caller
+}
+
+# A caller that's waiting for the clock's lock sleeps about every millisecond.
+is_waiting() { awk '/^voluntary_ctxt_switches/ { exit $2 < 200 }' "/proc/$1/status"; }
+
+# No signal that a terminal can suspend with stops a caller that holds a job.
+for signal in TSTP TTIN TTOU; do
+  rm -f worker go
+  one_job 1 1m <<'END'
+echo $$ > "$HERE/worker"
+until [ -e "$HERE/go" ]; do sleep 0.1; done
+END
+  start_caller run --for 2m
+  await test -s worker
+  kill -s $signal "$(cat caller)"
+  touch go
+  wait $! || die "a caller with a job didn't finish after SIG$signal"
+  has out 'log: done'
+
+  # Nor any caller that uses the clock's lock. Suspended with that, it would stop every job.
+  echo true | one_job 1 1m
+  start=$(oldest)
+  for action in report "confirm $(utc now)" "run --for 0s" "skip log $start"; do
+    exec 9< $clock_folder
+    flock 9
+    start_caller $action
+    await is_waiting "$(cat caller)"
+    kill -s $signal "$(cat caller)"
+    exec 9<&-
+    wait $! || die "$action didn't finish after SIG$signal"
+  done
+done
 
 # Enters `sh wake.sh &` in an interactive bash, which stays until `log_out`.
 wake_in_terminal() {
@@ -31,7 +71,7 @@ END
   rm -f started
   wake_in_terminal
   await test -e started
-  flock -w 7 state/jobs/log true || die "the job is still locked, after: $(cat wake.sh)"
+  flock -w 7 $job_folder true || die "the job is still locked, after: $(cat wake.sh)"
   is_suspended "$(cat waker)" || die "wake.sh wasn't suspended"
   [ ! -e finished ] || die "the command ran to its end"
   exits 0 chores report
