@@ -14,6 +14,7 @@ test "a damaged record of the time stops everything, until a confirmation replac
     damaged = each("", `{"boot_id": "earlier", "uptime": 60, "counted": 1803891600}`)
     write_file(anchor_file, damaged)
     expect offer(1).is_empty()
+    expect_error("run --for 1m", 1, "damaged")
     expect run_command("confirm 2027-03-01T09:00:00Z").exit_code == 0
     expect offer(0).size == 5
   })

@@ -1,6 +1,6 @@
 // What runs when the machine is switched off, and when its clock jumps.
 import server/scenarios { move_clock, run_command, start_command, wait, write_file }
-import ./calls { offer }
+import ./calls { expect_error, offer }
 import ./entries { jobs_file, one_of_each }
 import ./layout { anchor_file, jobs_path }
 import ./station { Observer, Work, on_new_station, on_station, reboot, suspend }
@@ -162,6 +162,7 @@ test "a record that an older version saved on waking behind allows for no shutdo
     reboot(2h)
     if woke_behind {
       expect offer(3) == ["sync 03-01T06 03-01T08"]
+      expect_error("run --for 1m", 3, "held")
     } else {
       expect offer(0).has("prune 03-01T06 03-01T11")
     }

@@ -3,7 +3,7 @@ import server/scenarios {
   CommandResult, move_clock, run_command, set_disk_fault, start_command, wait, write_file,
 }
 import ./calls { pause_at_each_file_operation }
-import ./decades { long_catch_up }
+import ./decades { long_catch_up, long_run_once }
 import ./entries { Entry, hourly, jobs_file, prune, summary, upload }
 import ./layout { jobs_path, progress_file }
 import ./station { Observer, Work, on_new_station, on_station, reboot }
@@ -246,6 +246,25 @@ const unconfirmed = """
 
 
   """
+
+test "a job that's held still shows its last attempt" {
+  sending = Entry { ..long_run_once("upload"), time_limit: "90s" }
+  on_new_station([Entry { ..long_catch_up("summary"), time_limit: "5s" }, sending], () => {
+    write_file(
+      progress_file("summary"),
+      `{"done_until": "2000-01-01T00:00:00Z", "status": {"failed": "exited with 7"}, `
+        + `"attempts": 4, "turn": 5}`,
+    )
+    write_file(progress_file("upload"), `{"status": "started", "attempts": 2, "turn": 6}`)
+    listing = """
+      JOB      OWED  SINCE                 NEEDS  STATUS
+      summary     1  2000-01-01T00:00:00Z     5s  held; attempt 4 exited with 7
+      upload      2  1980-01-01T00:00:00Z  1m30s  held; attempt 2 was interrupted
+
+      """
+    expect run_command("report") == CommandResult { exit_code: 3, stdout: unconfirmed + listing }
+  })
+}
 
 test "a period's start and end are printed with their fraction of a second" {
   overdue = Entry { ..long_catch_up("summary"), from: "1980-01-01T00:00:00.5Z" }

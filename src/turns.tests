@@ -1,7 +1,8 @@
 // Which job goes first, when callers overlap.
 import server/scenarios { run_command, start_command, wait, write_file }
+import ./decades { long_catch_up }
 import ./entries { Entry, hourly }
-import ./layout { turn_file }
+import ./layout { progress_file, turn_file }
 import ./station { Observer, Work, on_station }
 
 with scenarios, Work = Observer {}
@@ -40,6 +41,17 @@ test "turns go on from the jobs' progress, whatever a power cut has left of the 
     write_file(turn_file, each("", "1", "\0"))
     for _ in 0..4 { expect run_command("run --for 15s").exit_code == 0 }
     expect started().join("") == "abcabcab"
+  })
+}
+
+test "saved turns order every round, past a job that doesn't fit and a count that's behind" {
+  big = Entry { ..long_catch_up("big"), time_limit: "1h" }
+  on_station([big, long_catch_up("a"), long_catch_up("b"), long_catch_up("c")], () => {
+    write_file(progress_file("a"), `{"status": "idle", "attempts": 0, "turn": 9}`)
+    write_file(progress_file("b"), `{"status": "idle", "attempts": 0, "turn": 3}`)
+    write_file(turn_file, "1")
+    expect run_command("run --for 5m").exit_code == 0
+    expect started().join("") == "cbacba"
   })
 }
 

@@ -1,5 +1,5 @@
 #!/bin/sh
-# Real callers share a long chain of jobs, each of which waits for the one before it.
+# Runs real jobs that wait for others. First, several callers share a long chain of them.
 set -e
 . "$(dirname "$0")/helpers.sh"
 
@@ -36,3 +36,28 @@ for n in 1 2 3 4; do
 done
 for caller in $callers; do wait "$caller"; done
 [ "$(cat caller? | wc -l)" = 270 ] || die "$(cat caller? | wc -l) periods ran"
+
+# long_job NAME MISSED DELETES LIMIT COMMAND [AFTER]: prints a job that owes two periods of 20 years.
+long_job() {
+  printf '{"name": "%s", "from": "1980-01-01T00:00:00Z", "period": "7305d", "missed": "%s",
+    "deletes": %s, "time_limit": "%s", "command": "%s", "after": [%s]}' "$@"
+}
+
+# releases_nothing COMMAND LIMIT ERROR: the command's shell exits with 0, but it still fails. So
+# `prune` doesn't run, while `beacon` does, with its name and period in its variables.
+releases_nothing() {
+  cat > jobs.json <<END
+{"jobs": [$(long_job summary catch_up false "$2" "$1"),
+  $(long_job prune run_once true 30s true '"summary"'),
+  $(long_job beacon run_once false 30s 'echo $CHORE_NAME $CHORE_START $CHORE_END')]}
+END
+  rm -rf state/jobs
+  exits 1 chores run --for 5m
+  has out "$3"
+  [ "$(grep ': done' out)" = 'beacon: done 1980-01-01T00:00:00Z to 2020-01-01T00:00:00Z' ] ||
+    die "more or less than the beacon ran: $(cat out)"
+  has state/jobs/beacon/output.log 'beacon 1980-01-01T00:00:00Z 2020-01-01T00:00:00Z'
+}
+
+releases_nothing "trap 'exit 0' TERM; sleep 30 & wait" 1s 'was stopped at its time limit'
+releases_nothing 'sleep 30 &' 30s 'left processes running'
