@@ -4,9 +4,12 @@ import system
 import time
 import ./jobs { Job, Name, Prerequisite }
 import ./schedule { Length, Missed, Schedule }
-import ./trust { Allowance }
+import ./trust { Allowance, Limit }
 
-pub data Config { longest_shutdown: Allowance, jobs: List<Job> }
+pub data Config { longest_shutdown: Limit, jobs: List<Job> }
+
+// What an ordinary check of the clock allows for.
+pub fn Config.allowance(self) -> Allowance { Allowance.for_shutdown_or_sleep(@longest_shutdown) }
 
 pub fn Config.names(self) -> Set<Name> { Set.of(@jobs.map(job => copy job.name)) }
 

@@ -10,7 +10,7 @@ import ./runner
 import ./shell
 import ./skip
 import ./store { Store }
-import ./trust { Finding }
+import ./trust { Allowance, Finding }
 import ./wording
 
 // There's no way round the claims of `runner.attempt` and `skip.give_up`.
@@ -40,13 +40,16 @@ claim never uses io.remove except [Store.confirm_clock]
 
 // Every verdict on the clock goes by the `longest_shutdown` that was read from the jobs file,
 // except that a refused confirmation may go without one. It alone allows for no shutdown.
-claim before trust.Anchor.judge(_, _, _, allows_shutdown) {
-  allows_shutdown == not (Store.confirm_clock failed)
+claim before trust.Anchor.judge(_, _, allowance) {
+  if Store.confirm_clock failed {
+    allowance.shutdown == 0s and (is_from_jobs_file(allowance.sleep) or allowance.sleep == 0s)
+  } else {
+    allowance.shutdown == allowance.sleep and is_from_jobs_file(allowance.sleep)
+  }
 }
 
-claim before trust.Anchor.judge(_, _, longest, _) {
-  any config.parse(_) returned setup { longest == setup.longest_shutdown }
-    or (longest == 0s and Store.confirm_clock failed)
+spec fn is_from_jobs_file(limit: Duration) -> Bool {
+  any config.parse(_) returned setup { limit == setup.longest_shutdown }
 }
 
 // How long a caller has, after a signal, to stop its command and save how that ended.
@@ -156,8 +159,11 @@ fn confirm_clock(state: Store, jobs_file: Path, stated: Moment) -> Outcome {
 
     // This remembers any jump. A person disputes the clock, so no shutdown excuses its lead. Only
     // the jobs file can say that a sleep was short enough to count.
-    longest_shutdown = (load_config(jobs_file).longest_shutdown) catch BadJobs(_) { 0s }
-    _ = state.check_clock(longest_shutdown, allows_shutdown: false)
+    allowance = Allowance.for_sleep_only(load_config(jobs_file).longest_shutdown) catch BadJobs(_) {
+      Allowance.for_nothing()
+    }
+
+    _ = state.check_clock(allowance)
     return :failed
   }
 
@@ -172,7 +178,7 @@ fn skip_period(state: Store, jobs_file: Path, name: Str, start: Moment) -> Outco
 
   setup = load_config(jobs_file)
   job = setup.jobs.first_where(listed => listed.name == name) else fail no_such_job(jobs_file, name)
-  period = skip.give_up(state, job, start, setup.longest_shutdown) catch e {
+  period = skip.give_up(state, job, start, setup.allowance()) catch e {
     return match e {
       skip.ClockInDoubt(doubt) => complain(:clock_in_doubt, wording.clock(doubt.finding))
       skip.HalfSaved(half) => complain(

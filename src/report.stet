@@ -15,7 +15,7 @@ pub data Report { text: Text, finding: Finding?, has_failures: Bool }
 pub fn prepare(state: Store, setup: Config) -> Report {
   var finding: Finding? = none, has_failures = false
   heading = {
-    checked = state.check_clock(setup.longest_shutdown)
+    checked = state.check_clock(setup.allowance())
     finding = checked
     wording.clock(checked)
   } catch e {

@@ -69,9 +69,9 @@ pub fn run(
     invariant not shift.budget.is_first_turn or shell.run never called
 
     finding = if tasks.is_canceled() {
-      tasks.uncanceled(last_check_wait, () => state.check_clock(setup.longest_shutdown))
+      tasks.uncanceled(last_check_wait, () => state.check_clock(setup.allowance()))
     } else {
-      as_cleanup(() => state.check_clock(setup.longest_shutdown))
+      as_cleanup(() => state.check_clock(setup.allowance()))
     }
 
     goes_on = not tasks.is_canceled() and finding.judgment is not none and shift.work_round(finding)
@@ -146,7 +146,7 @@ fn Shift.give_turn(edit self, next: Candidate) -> Bool {
     job,
     next.is_partial,
     next.turn,
-    @setup.longest_shutdown,
+    @setup.allowance(),
     edit @budget,
     @latest_turn,
   ) catch e {
@@ -174,13 +174,13 @@ fn attempt(
   job: Job,
   may_be_partial: Bool,
   listed_turn: Size,
-  longest_shutdown: Allowance,
+  allowance: Allowance,
   edit budget: Budget,
   latest_turn: Size,
 ) -> Attempt {
   // The progress is read, and the clock judged, only once the job is locked.
   claim before Store.progress_of(_, _) { Store.try_claim(_, job.name) returned some(_) }
-  claim before Store.check_clock(_, _, _) { Store.try_claim returned some(_) }
+  claim before Store.check_clock(_, _) { Store.try_claim returned some(_) }
 
   // It runs this job's command, at most once, and only after saving that it has started.
   claim shell.run.calls.size <= 1
@@ -251,7 +251,7 @@ fn attempt(
   if found.turn != listed_turn { return :outdated }
 
   // The clock may have jumped, or been disputed, during the previous command.
-  finding = state.check_clock(longest_shutdown)
+  finding = state.check_clock(allowance)
   Run { period, is_partial } = job.next_run(found.done_until, finding, others) else return :outdated
   if is_partial and not may_be_partial { return :outdated }
 

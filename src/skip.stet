@@ -34,7 +34,7 @@ pub Refusal is Shown {
 
 // Gives up the period that starts at `start`, and returns it. That has to be the oldest that the
 // job owes, or going on from its end would leave out those before it.
-pub fn give_up(state: Store, job: Job, start: Moment, longest_shutdown: Allowance) -> Period {
+pub fn give_up(state: Store, job: Job, start: Moment, allowance: Allowance) -> Period {
   // It reads only this job's progress, and only once the job is locked.
   claim Store.try_claim.calls.size <= 1
   claim before Store.progress_of(_, name) {
@@ -74,7 +74,7 @@ pub fn give_up(state: Store, job: Job, start: Moment, longest_shutdown: Allowanc
   }
 
   // This comes first, so that no caller is kept from the job during a wait for the clock's lock.
-  finding = state.check_clock(longest_shutdown)
+  finding = state.check_clock(allowance)
   seen = finding.judgment else fail ClockInDoubt { finding }
   if finding.needs_attention() { fail ClockInDoubt { finding } }
 

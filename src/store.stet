@@ -34,11 +34,7 @@ pub Damaged is Shown {
 }
 
 // The verdict is saved before anyone acts on it, so that a reboot can't hide a jump.
-pub fn Store.check_clock(
-  self,
-  longest_shutdown: Allowance,
-  allows_shutdown: Bool = true,
-) -> Finding {
+pub fn Store.check_clock(self, allowance: Allowance) -> Finding {
   // The record and the machine are read under the same lock that the record is saved under.
   claim Store.lock_clock.calls.size <= 1
   claim before machine.read() { Store.lock_clock returned _ }
@@ -48,7 +44,7 @@ pub fn Store.check_clock(
     last ClockLock.load returned some(found)
       and last machine.read returned reading
       and last ClockLock.save(_, saved) returned _
-      and (saved, given) == trust.judged(found, reading, longest_shutdown, allows_shutdown)
+      and (saved, given) == trust.judged(found, reading, allowance)
   }
 
   claim if succeeds and result.judgment is none { last ClockLock.load returned none }
@@ -58,7 +54,7 @@ pub fn Store.check_clock(
 
   held = @lock_clock()
   var anchor = held.load() else return Finding { judgment: none, is_disputed: held.has_refusal() }
-  judgment = anchor.judge(machine.read(), longest_shutdown, allows_shutdown)
+  judgment = anchor.judge(machine.read(), allowance)
   held.save(anchor)
   Finding { judgment, is_disputed: held.has_refusal() }
 }

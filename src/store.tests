@@ -49,5 +49,5 @@ test "reads the files that the first version saved" {
     clock: Moment.from_seconds(1_799_473_129),
   }
 
-  expect anchor.judge(next_day, 72h).verdict == :ahead
+  expect anchor.judge(next_day, Allowance.for_shutdown_or_sleep(72h)).verdict == :ahead
 }

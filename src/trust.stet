@@ -10,8 +10,20 @@ import time
 // How far the clock may be from the counted time, as after a small correction by NTP.
 pub const tolerance = 5m
 
-// How long a shutdown or a sleep may seem to have lasted, and still be believed.
-pub type Allowance = Duration where it >= 0s
+pub type Limit = Duration where it >= 0s
+
+// How long a check lets a shutdown and a sleep seem to have lasted, on top of the tolerance.
+pub data Allowance { shutdown: Limit, sleep: Limit }
+
+pub fn Allowance.for_shutdown_or_sleep(longest: Limit) -> Allowance {
+  Allowance { shutdown: longest, sleep: longest }
+}
+
+pub fn Allowance.for_sleep_only(longest: Limit) -> Allowance {
+  Allowance { shutdown: 0s, sleep: longest }
+}
+
+pub fn Allowance.for_nothing() -> Allowance { Allowance { shutdown: 0s, sleep: 0s } }
 
 // What the machine says at one instant. `awake` is the part of the uptime that it didn't sleep.
 pub data Reading { boot_id: Text, uptime: Duration, awake: Duration, clock: Moment }
@@ -62,22 +74,16 @@ pub fn confirm(reading: Reading, stated: Moment) -> Anchor? {
   }
 }
 
-// Judges a reading, and moves the anchor up to it. `longest_shutdown` limits a sleep too, even if
-// no shutdown is allowed for.
-pub fn Anchor.judge(
-  edit self,
-  reading: Reading,
-  longest_shutdown: Allowance,
-  allows_shutdown: Bool = true,
-) -> Judgment {
+// Judges a reading, and moves the anchor up to it.
+pub fn Anchor.judge(edit self, reading: Reading, allowance: Allowance) -> Judgment {
   claim result.clock == reading.clock
 
   // A lead over the counted time is a jump, unless a shutdown can explain it.
-  spec expected = counted_time(old self, reading, longest_shutdown)
+  spec expected = counted_time(old self, reading, allowance)
   spec lead = reading.clock - expected
   spec was_on = old (reading.boot_id == @boot_id and not @has_unmeasured_shutdown)
-  claim if lead > longest_shutdown + 5m { result.verdict is :ahead }
-  claim if lead > 5m and (was_on or not allows_shutdown) { result.verdict is :ahead }
+  claim if lead > allowance.shutdown + 5m { result.verdict is :ahead }
+  claim if lead > 5m and was_on { result.verdict is :ahead }
   claim if lead < -5m { result.verdict is :behind }
   claim if lead.abs() <= 5m { result.verdict is :trusted }
 
@@ -96,16 +102,16 @@ pub fn Anchor.judge(
 
   if reading.boot_id != @boot_id { @has_unmeasured_shutdown = true }
   (time_on, time_awake) = @time_until(reading)
-  has_overslept = time_on - time_awake > longest_shutdown + tolerance
+  has_overslept = time_on - time_awake > allowance.sleep + tolerance
   @counted += if has_overslept { time_awake } else { time_on }
   @boot_id = reading.boot_id
   @uptime = reading.uptime
   @awake = reading.awake
 
   // Once the clock is in doubt, or has been through such a sleep, no shutdown can explain a lead.
-  is_excused = allows_shutdown and was_trusted and not has_overslept
-  allowance = if is_excused and @has_unmeasured_shutdown { longest_shutdown } else { 0s }
-  verdict = verdict_on(reading.clock - @counted, allowance)
+  is_excused = was_trusted and not has_overslept
+  excused = if is_excused and @has_unmeasured_shutdown { allowance.shutdown } else { 0s }
+  verdict = verdict_on(reading.clock - @counted, excused)
   @is_in_doubt = verdict is not :trusted
   if verdict is :trusted and @has_unmeasured_shutdown {
     @counted = reading.clock
@@ -126,27 +132,22 @@ fn verdict_on(lead: Duration, allowance: Duration) -> Verdict {
 }
 
 // The last counted time, plus the time that the machine is known to have been on since, without a
-// sleep of over `longest` plus 5 minutes. The claims use this and not `time_until`, so that a slip
-// there can't change what they say.
-spec fn counted_time(anchor: Anchor, reading: Reading, longest: Allowance) -> Moment {
+// sleep that's over 5 minutes longer than is allowed for. The claims use this and not `time_until`,
+// so that a slip there can't change what they say.
+spec fn counted_time(anchor: Anchor, reading: Reading, allowance: Allowance) -> Moment {
   is_same_boot = reading.boot_id == anchor.boot_id
   on = reading.uptime - if is_same_boot { anchor.uptime } else { 0s }
   awake = reading.awake - if is_same_boot { anchor.awake else reading.awake } else { 0s }
-  anchor.counted + if on - awake > longest + 5m { awake } else { on }
+  anchor.counted + if on - awake > allowance.sleep + 5m { awake } else { on }
 }
 
 spec fn Anchor.is_at(self, reading: Reading) -> Bool {
   @boot_id == reading.boot_id and @uptime == reading.uptime and @awake == reading.awake
 }
 
-pub spec fn judged(
-  start: Anchor,
-  reading: Reading,
-  longest: Allowance,
-  allows_shutdown: Bool,
-) -> (Anchor, Judgment) {
+pub spec fn judged(start: Anchor, reading: Reading, allowance: Allowance) -> (Anchor, Judgment) {
   var anchor = start
-  judgment = anchor.judge(reading, longest, allows_shutdown)
+  judgment = anchor.judge(reading, allowance)
   (anchor, judgment)
 }
 
@@ -170,28 +171,28 @@ pub proof fn a_jump_within_a_boot(
   first: Reading,
   between: Reading,
   last: Reading,
-  longest: Allowance,
-  allows_shutdown: Bool,
+  allowance: Allowance,
 ) {
   require is_possible(first), is_possible(between), is_possible(last)
   require first.boot_id == between.boot_id, between.boot_id == last.boot_id
-  require time_asleep(first, between) <= longest + 5m, time_asleep(between, last) <= longest + 5m
+  require time_asleep(first, between) <= allowance.sleep + 5m,
+    time_asleep(between, last) <= allowance.sleep + 5m
   claim if confirm(first, first.clock) is some(confirmed) {
-    (anchor, _) = judged(confirmed, between, longest, allows_shutdown)
-    (_, seen) = judged(anchor, last, longest, allows_shutdown)
+    (anchor, _) = judged(confirmed, between, allowance)
+    (_, seen) = judged(anchor, last, allowance)
     gain = (last.clock - first.clock) - (last.uptime - first.uptime)
     (seen.verdict is :ahead) == (gain > 5m) and (seen.verdict is :behind) == (gain < -5m)
   }
 }
 
 // Across a shutdown, what matters is how long the machine seems to have been off.
-pub proof fn a_jump_across_a_shutdown(first: Reading, next: Reading, longest: Allowance) {
+pub proof fn a_jump_across_a_shutdown(first: Reading, next: Reading, allowance: Allowance) {
   require is_possible(first), is_possible(next), first.boot_id != next.boot_id
-  require time_asleep(first, next) <= longest + 5m
+  require time_asleep(first, next) <= allowance.sleep + 5m
   claim if confirm(first, first.clock) is some(confirmed) {
-    (_, seen) = judged(confirmed, next, longest, true)
+    (_, seen) = judged(confirmed, next, allowance)
     time_off = (next.clock - next.uptime) - first.clock
-    (seen.verdict is :ahead) == (time_off > longest + 5m)
+    (seen.verdict is :ahead) == (time_off > allowance.shutdown + 5m)
       and (seen.verdict is :behind) == (time_off < -5m)
   }
 }
@@ -202,13 +203,13 @@ pub proof fn a_jump_in_a_long_sleep(
   start: Anchor,
   first: Reading,
   next: Reading,
-  longest: Allowance,
-  allows_shutdown: Bool,
+  earlier: Allowance,
+  allowance: Allowance,
 ) {
-  require is_possible(first), is_possible(next), time_asleep(first, next) > longest + 5m
+  require is_possible(first), is_possible(next), time_asleep(first, next) > allowance.sleep + 5m
   claim {
-    (anchor, before) = judged(start, first, longest, allows_shutdown)
-    (_, seen) = judged(anchor, next, longest, true)
+    (anchor, before) = judged(start, first, earlier)
+    (_, seen) = judged(anchor, next, allowance)
     awake = next.awake - if first.boot_id == next.boot_id { first.awake } else { 0s }
     (seen.verdict is :ahead) == (next.clock - before.counted - awake > 5m)
   }
@@ -220,28 +221,28 @@ pub proof fn a_jump_is_forgotten(
   start: Anchor,
   first: Reading,
   next: Reading,
-  longest: Allowance,
-  allows_shutdown: Bool,
+  earlier: Allowance,
+  allowance: Allowance,
 ) {
   claim {
-    (anchor, before) = judged(start, first, longest, allows_shutdown)
-    (_, after) = judged(anchor, next, longest, true)
-    time_off = next.clock - counted_time(anchor, next, longest)
+    (anchor, before) = judged(start, first, earlier)
+    (_, after) = judged(anchor, next, allowance)
+    time_off = next.clock - counted_time(anchor, next, allowance)
     is_ordinary = next.boot_id != first.boot_id
-      and 0s <= time_off <= longest
-      and time_asleep(first, next) <= longest + 5m
+      and 0s <= time_off <= allowance.shutdown
+      and time_asleep(first, next) <= allowance.sleep + 5m
     if before.verdict is :trusted and is_ordinary { after.verdict is :trusted }
   }
 }
 
 // Until one of these checks finds the clock within 5 minutes of the counted time, each finds it
 // ahead or behind, however long a shutdown it would allow.
-spec fn stays_in_doubt(anchor: Anchor, checks: [(Reading, Allowance, Bool)]) -> Bool {
-  (reading, longest, allows_shutdown) = checks.first() else return true
-  lead = reading.clock - counted_time(anchor, reading, longest)
+spec fn stays_in_doubt(anchor: Anchor, checks: [(Reading, Allowance)]) -> Bool {
+  (reading, allowance) = checks.first() else return true
+  lead = reading.clock - counted_time(anchor, reading, allowance)
   if lead.abs() <= 5m { return true }
 
-  (next, seen) = judged(anchor, reading, longest, allows_shutdown)
+  (next, seen) = judged(anchor, reading, allowance)
   is_doubted = if lead > 5m { seen.verdict is :ahead } else { seen.verdict is :behind }
   is_doubted and stays_in_doubt(next, checks[1..])
 }
@@ -251,22 +252,15 @@ spec fn stays_in_doubt(anchor: Anchor, checks: [(Reading, Allowance, Bool)]) -> 
 pub proof fn a_doubt_stands(
   start: Anchor,
   first: Reading,
-  longest: Allowance,
-  allows_shutdown: Bool,
-  later: [(Reading, Allowance, Bool)],
+  allowance: Allowance,
+  later: [(Reading, Allowance)],
 ) {
   claim {
-    (anchor, seen) = judged(start, first, longest, allows_shutdown)
+    (anchor, seen) = judged(start, first, allowance)
     if seen.verdict is not :trusted { stays_in_doubt(anchor, later) }
   }
 
-  if later.first() is some((next, allowed, allows)) {
-    a_doubt_stands(
-      judged(start, first, longest, allows_shutdown).0,
-      next,
-      allowed,
-      allows,
-      later[1..],
-    )
+  if later.first() is some((next, next_allowance)) {
+    a_doubt_stands(judged(start, first, allowance).0, next, next_allowance, later[1..])
   }
 }

@@ -13,10 +13,8 @@ fn Anchor.sees(
   since_start: Duration,
   asleep: Duration = 0s,
 ) -> Verdict {
-  @judge(
-    Reading { boot_id, uptime, awake: uptime - asleep, clock: start + since_start },
-    day * 3,
-  ).verdict
+  reading = Reading { boot_id, uptime, awake: uptime - asleep, clock: start + since_start }
+  @judge(reading, Allowance.for_shutdown_or_sleep(day * 3)).verdict
 }
 
 test "a confirmation has to agree with the clock" {
