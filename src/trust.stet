@@ -46,7 +46,6 @@ pub fn Finding.needs_attention(self) -> Bool { @is_disputed or @judgment?.verdic
 pub type Anchor {
   boot_id: Text,
   uptime: time.Seconds,
-  // Older versions didn't save this, so all the time since their check may have been a sleep.
   awake: time.Seconds? = none,
   counted: Moment,
   // There has been a shutdown, whose length no trusted clock has told us yet.
@@ -57,7 +56,19 @@ pub type Anchor {
 
 pub Anchor is Json {
   is_saved = true
+
+  // At first this was set only for a clock that was ahead. It keeps the name that it had then, so
+  // that a jump which an older version saved still stands.
   is_in_doubt as "has_jumped"
+}
+
+// Whether the last check trusted the clock. Older versions didn't set `is_in_doubt` on waking
+// behind, but they did leave the shutdown unmeasured, which a trusted clock never does.
+fn Anchor.was_trusted(self) -> Bool { not @is_in_doubt and not @has_unmeasured_shutdown }
+
+// Older versions didn't save `awake`, so all the time since their check may have been a sleep.
+fn Anchor.time_awake_until(self, reading: Reading) -> Duration {
+  if @awake is some(earlier) { reading.awake - earlier } else { 0s }
 }
 
 // Trusts the clock, if it agrees with the time that a person has read from another source.
@@ -96,39 +107,52 @@ pub fn Anchor.judge(edit self, reading: Reading, allowance: Allowance) -> Judgme
   // The next count goes on from this one.
   claim result.counted == @counted and @is_at(reading)
 
-  // A shutdown stays unmeasured only if the clock was doubted. Older versions saved no other sign
-  // of waking behind.
-  was_trusted = not @is_in_doubt and not @has_unmeasured_shutdown
+  elapsed = @time_until(reading)
+  by_uptime = @counted + elapsed.time_to_count(allowance)
+  excused = if @shutdown_excuses_lead(elapsed, allowance) { allowance.shutdown } else { 0s }
+  verdict = verdict_on(reading.clock - by_uptime, excused)
 
-  if reading.boot_id != @boot_id { @has_unmeasured_shutdown = true }
-  (time_on, time_awake) = @time_until(reading)
-  has_overslept = time_on - time_awake > allowance.sleep + tolerance
-  @counted += if has_overslept { time_awake } else { time_on }
-  @boot_id = reading.boot_id
-  @uptime = reading.uptime
-  @awake = reading.awake
-
-  // Once the clock is in doubt, or has been through such a sleep, no shutdown can explain a lead.
-  is_excused = was_trusted and not has_overslept
-  excused = if is_excused and @has_unmeasured_shutdown { allowance.shutdown } else { 0s }
-  verdict = verdict_on(reading.clock - @counted, excused)
-  @is_in_doubt = verdict is not :trusted
-  if verdict is :trusted and @has_unmeasured_shutdown {
-    @counted = reading.clock
-    @has_unmeasured_shutdown = false
+  // Only a trusted clock can say how long the machine was off.
+  is_trusted = verdict is :trusted
+  has_been_off = elapsed.has_shutdown or @has_unmeasured_shutdown
+  self = Anchor {
+    boot_id: reading.boot_id,
+    uptime: reading.uptime,
+    awake: reading.awake,
+    counted: if has_been_off and is_trusted { reading.clock } else { by_uptime },
+    has_unmeasured_shutdown: has_been_off and not is_trusted,
+    is_in_doubt: not is_trusted,
   }
 
   Judgment { verdict, clock: reading.clock, counted: @counted }
 }
 
-// Returns how long the machine is known to have been on since the anchor, and how long awake.
-fn Anchor.time_until(self, reading: Reading) -> (Duration, Duration) {
-  if reading.boot_id != @boot_id { return (reading.uptime, reading.awake) }
-  (reading.uptime - @uptime, reading.awake - (@awake else reading.awake))
+// What the machine is known to have done since the anchor. `awake` is a part of `on`.
+data Elapsed { has_shutdown: Bool, on: Duration, awake: Duration }
+
+fn Anchor.time_until(self, reading: Reading) -> Elapsed {
+  if reading.boot_id == @boot_id {
+    Elapsed { has_shutdown: false, on: reading.uptime - @uptime, awake: @time_awake_until(reading) }
+  } else {
+    Elapsed { has_shutdown: true, on: reading.uptime, awake: reading.awake }
+  }
 }
 
-fn verdict_on(lead: Duration, allowance: Duration) -> Verdict {
-  if lead > allowance + tolerance { :ahead } else if lead < -tolerance { :behind } else { :trusted }
+fn Elapsed.has_long_sleep(self, allowance: Allowance) -> Bool {
+  @on - @awake > allowance.sleep + tolerance
+}
+
+fn Elapsed.time_to_count(self, allowance: Allowance) -> Duration {
+  if @has_long_sleep(allowance) { @awake } else { @on }
+}
+
+// A shutdown excuses a lead only if the clock was trusted before it, and no long sleep followed it.
+fn Anchor.shutdown_excuses_lead(self, elapsed: Elapsed, allowance: Allowance) -> Bool {
+  elapsed.has_shutdown and @was_trusted() and not elapsed.has_long_sleep(allowance)
+}
+
+fn verdict_on(lead: Duration, excused: Duration) -> Verdict {
+  if lead > excused + tolerance { :ahead } else if lead < -tolerance { :behind } else { :trusted }
 }
 
 // The last counted time, plus the time that the machine is known to have been on since, without a
