@@ -1,12 +1,15 @@
 // Reads the technician's list of jobs.
+import io
 import json { Json }
 import system
 import time
 import ./jobs { Job, Name, Prerequisite }
+import ./order
 import ./schedule { Length, Missed, Schedule }
 import ./trust { Allowance, Limit }
 
-pub data Config { longest_shutdown: Limit, jobs: List<Job> }
+// Only `parse` makes one, so every name in an `after` is a job's, and there's no cycle.
+pub type Config { pub readonly longest_shutdown: Limit, pub readonly jobs: List<Job> }
 
 // What an ordinary check of the clock allows for.
 pub fn Config.allowance(self) -> Allowance { Allowance.for_shutdown_or_sleep(@longest_shutdown) }
@@ -47,21 +50,38 @@ type Entries = List<Entry>
 data ConfigFile is Json { longest_shutdown: Span = Span { length: 72h }, jobs: Entries }
 
 // A name in a job's `after` that no job has.
-pub data UnknownJob { waiter: Name, name: Text }
+data UnknownJob { waiter: Name, name: Text }
 
-pub UnknownJob is Shown {
+UnknownJob is Shown {
   fn text(self) -> LogLine {
     system.unquoted_line("{@waiter} waits for \"{@name}\", but no job has that name")
   }
 }
 
-pub fn parse(contents: [u8]) -> Config {
+data Cycle { names: List<Name> }
+
+Cycle is Shown {
+  fn text(self) -> LogLine {
+    system.unquoted_line("these jobs wait for themselves, in a cycle: {@names.join(", ")}")
+  }
+}
+
+// The jobs file can't be read, has a mistake, or lacks a job that was asked for.
+pub data BadJobs { message: Text }
+
+pub fn load(file: Path) -> Config {
+  contents = io.read(file) catch e { fail BadJobs { message: "{e.unquoted()}" } }
+  parse(contents) catch e { fail BadJobs { message: "{file.display()}: {e}" } }
+}
+
+fn parse(contents: [u8]) -> Config {
   file = json.decode_strict<ConfigFile>(contents)
   known = Map.of(
     file.jobs,
     entry => (Text(entry.name), Prerequisite { name: entry.name, from: entry.from }),
   )
   listed = file.jobs.map(entry => job_of(entry, known))
+  if order.find_cycle(listed) is some(names) { fail Cycle { names } }
   Config { longest_shutdown: file.longest_shutdown.length, jobs: listed }
 }
 

@@ -84,3 +84,8 @@ test "an unknown name in `after` is given" {
   expect problem_with(waiting([("a", ""), ("b", "\"a\", \"{name}\"")]))
     == "b waits for \"{name}\", but no job has that name"
 }
+
+test "a cycle is refused, with its jobs" {
+  expect problem_with(waiting([("a", `"b"`), ("b", `"a"`), ("c", `"a"`)]))
+    == "these jobs wait for themselves, in a cycle: a, b"
+}

@@ -2,7 +2,7 @@
 import cli
 import io
 import sockets
-import ./config { Config }
+import ./config { BadJobs, Config }
 import ./order
 import ./report
 import ./restart
@@ -103,26 +103,13 @@ fn complain(outcome: Outcome, message: Str) -> Outcome {
   outcome
 }
 
-data BadJobs { message: Text }
-
 fn no_such_job(file: Path, name: Str) -> BadJobs {
   BadJobs { message: "{file.display()} has no job named \"{name}\"" }
 }
 
-fn load_config(file: Path) -> Config {
-  contents = io.read(file) catch e { fail BadJobs { message: "{e.unquoted()}" } }
-  setup = config.parse(contents) catch e { fail BadJobs { message: "{file.display()}: {e}" } }
-  if order.find_cycle(setup.jobs) is some(names) {
-    problem = "these jobs wait for themselves, in a cycle: {names.join(", ")}"
-    fail BadJobs { message: "{file.display()}: {problem}" }
-  }
-
-  setup
-}
-
 fn run_jobs(state: Store, jobs_file: Path, run: Run) -> Outcome {
   began = Clock.monotonic()
-  setup = load_config(jobs_file)
+  setup = config.load(jobs_file)
   wanted = match run.only {
     none => setup.names()
     some(goal) => order.needed_for(goal, setup.jobs) else fail no_such_job(jobs_file, goal)
@@ -159,7 +146,7 @@ fn confirm_clock(state: Store, jobs_file: Path, stated: Moment) -> Outcome {
 
     // This remembers any jump. A person disputes the clock, so no shutdown excuses its lead. Only
     // the jobs file can say that a sleep was short enough to count.
-    allowance = Allowance.for_sleep_only(load_config(jobs_file).longest_shutdown) catch BadJobs(_) {
+    allowance = Allowance.for_sleep_only(config.load(jobs_file).longest_shutdown) catch BadJobs(_) {
       Allowance.for_nothing()
     }
 
@@ -176,7 +163,7 @@ fn skip_period(state: Store, jobs_file: Path, name: Str, start: Moment) -> Outco
   claim before Console.print(_) { skip.give_up returned _ }
   claim if succeeds and result is :fine { skip.give_up returned _ }
 
-  setup = load_config(jobs_file)
+  setup = config.load(jobs_file)
   job = setup.jobs.first_where(listed => listed.name == name) else fail no_such_job(jobs_file, name)
   period = skip.give_up(state, job, start, setup.allowance()) catch e {
     return match e {
@@ -204,7 +191,7 @@ fn perform(options: Options) -> Outcome {
   jobs_file: Path = options.jobs?.path() else "/etc/chores.json"
   match options.action {
     :run(run) => run_jobs(state, jobs_file, run)
-    :report => print_report(state, load_config(jobs_file))
+    :report => print_report(state, config.load(jobs_file))
     :confirm(stated) => confirm_clock(state, jobs_file, stated)
     :skip(name, start) => skip_period(state, jobs_file, name, start)
   }
