@@ -3,6 +3,7 @@ import cli
 import io
 import sockets
 import ./config { BadJobs, Config }
+import ./confirmation
 import ./order
 import ./report
 import ./restart
@@ -10,7 +11,7 @@ import ./runner
 import ./shell
 import ./skip
 import ./store { Store }
-import ./trust { Allowance, Finding }
+import ./trust { Finding }
 import ./wording
 
 // There's no way round the claims of `runner.attempt` and `skip.give_up`.
@@ -20,9 +21,9 @@ claim never uses store.Claim.save except [runner.attempt, skip.give_up]
 
 // Only a check or a confirmation changes the record of the time, and only a person confirms.
 claim never uses io.save except [store.Claim.save, store.ClockLock.save, Store.take_turn]
-claim never uses store.ClockLock.save except [Store.check_clock, Store.confirm_clock]
+claim never uses store.ClockLock.save except [Store.check_clock, confirmation.save_answer]
 
-claim before Store.confirm_clock(_, stated) {
+claim before confirmation.save_answer(_, stated) {
   any cli.read<Options>(_, _, _, _, _) returned options {
     options.action is :confirm(time) and time == stated
   }
@@ -36,12 +37,12 @@ claim before skip.give_up(_, job, start, _) {
 }
 
 // Only a confirmation removes a refusal.
-claim never uses io.remove except [Store.confirm_clock]
+claim never uses io.remove except [confirmation.save_answer]
 
 // Every verdict on the clock goes by the `longest_shutdown` that was read from the jobs file,
 // except that a refused confirmation may go without one. It alone allows for no shutdown.
 claim before trust.Anchor.judge(_, _, allowance) {
-  if Store.confirm_clock failed {
+  if confirmation.save_answer failed {
     allowance.shutdown == 0s and (is_from_jobs_file(allowance.sleep) or allowance.sleep == 0s)
   } else {
     allowance.shutdown == allowance.sleep and is_from_jobs_file(allowance.sleep)
@@ -134,26 +135,7 @@ fn print_report(state: Store, setup: Config) -> Outcome {
 }
 
 fn confirm_clock(state: Store, jobs_file: Path, stated: Moment) -> Outcome {
-  state.confirm_clock(stated) catch store.WrongTime(wrong) {
-    says = wording.clock_time(wrong.clock)
-    var message = "chores: not confirmed, since the clock says {says}. Set it first."
-    if wrong.unsaved is some(cause) {
-      message.add("\nchores: the refusal couldn't be saved, so it may hold no jobs: {cause}")
-    }
-
-    // It's one write, so that the warning can't be lost by itself.
-    io.print_error(message)
-
-    // This remembers any jump. A person disputes the clock, so no shutdown excuses its lead. Only
-    // the jobs file can say that a sleep was short enough to count.
-    allowance = Allowance.for_sleep_only(config.load(jobs_file).longest_shutdown) catch BadJobs(_) {
-      Allowance.for_nothing()
-    }
-
-    _ = state.check_clock(allowance)
-    return :failed
-  }
-
+  if not confirmation.confirm(state, jobs_file, stated) { return :failed }
   Console.print("The clock is confirmed.")
   :fine
 }
@@ -182,7 +164,9 @@ fn skip_period(state: Store, jobs_file: Path, name: Str, start: Moment) -> Outco
 
 fn perform(options: Options) -> Outcome {
   // Every action confirms the clock or checks it, or a reboot could pass a jump off as a shutdown.
-  claim if succeeds { Store.confirm_clock returned _ or Store.check_clock called }
+  claim if succeeds {
+    confirmation.save_answer returned _ or Store.check_clock called
+  }
 
   // A skip starts no command.
   claim if options.action is :skip(_, _) { runner.attempt never called }

@@ -24,9 +24,6 @@ const max_log_bytes = 1_048_576
 
 pub data Store { folder: Path }
 
-// A refused confirmation. `unsaved` says why the refusal couldn't be saved, if it couldn't.
-pub data WrongTime { clock: Moment, unsaved: io.Error? = none }
-
 pub data Damaged { file: Text, reason: json.Error }
 
 pub Damaged is Shown {
@@ -59,32 +56,6 @@ pub fn Store.check_clock(self, allowance: Allowance) -> Finding {
   Finding { judgment, is_disputed: held.has_refusal() }
 }
 
-pub fn Store.confirm_clock(self, stated: Moment) {
-  claim before machine.read() { Store.lock_clock returned _ }
-  claim before ClockLock.save(_, saving) {
-    last machine.read returned reading and trust.confirm(reading, stated) == saving
-  }
-
-  claim if succeeds { ClockLock.save returned _ and io.remove returned _ }
-
-  // A refusal is saved, or says that it wasn't. It's removed only once a confirmation is saved.
-  claim if fails WrongTime { unsaved: none, .. } {
-    last io.open_to_write(_, creates, is_durable) returned _ and creates and is_durable
-  }
-
-  claim before io.remove(_, _) { ClockLock.save returned _ }
-
-  held = @lock_clock()
-  reading = machine.read()
-  anchor = trust.confirm(reading, stated) else {
-    held.save_refusal() catch e { fail WrongTime { clock: reading.clock, unsaved: e } }
-    fail WrongTime { clock: reading.clock }
-  }
-
-  held.save(anchor)
-  held.remove_refusal()
-}
-
 // Returns a turn that comes after `latest_saved`, and after any that a caller has taken since that
 // was read from the jobs' progress. So only callers that are still alive need the file, and it
 // isn't synced. A power cut may damage it, which loses nothing.
@@ -97,9 +68,9 @@ pub fn Store.take_turn(self, latest_saved: Size) -> Size {
 }
 
 // The sole right to read and change what's in clock/, until it's dropped.
-type ClockLock { anchor_file: Path, refusal_file: Path, turn_file: Path, lock: io.Lock }
+pub type ClockLock { anchor_file: Path, refusal_file: Path, turn_file: Path, lock: io.Lock }
 
-fn Store.lock_clock(self) -> ClockLock {
+pub fn Store.lock_clock(self) -> ClockLock {
   claim before io.lock(shared: is_shared) { not is_shared }
 
   folder: Path = "{@folder}/clock"
@@ -115,13 +86,13 @@ fn Store.lock_clock(self) -> ClockLock {
 
 // A refusal is an empty file, so that it can be saved on a full disk, and whether or not there's an
 // anchor that can be read.
-fn ClockLock.save_refusal(self) { _ = io.open_to_write(@refusal_file) }
+pub fn ClockLock.save_refusal(self) { _ = io.open_to_write(@refusal_file) }
 fn ClockLock.has_refusal(self) -> Bool { io.exists(@refusal_file) }
-fn ClockLock.remove_refusal(self) { io.remove(@refusal_file) }
+pub fn ClockLock.remove_refusal(self) { io.remove(@refusal_file) }
 
 fn ClockLock.load(self) -> Anchor? { load<Anchor>(@anchor_file) }
 
-fn ClockLock.save(self, anchor: Anchor) {
+pub fn ClockLock.save(self, anchor: Anchor) {
   claim if succeeds { is_saved(anchor) }
 
   io.save(@anchor_file, json.encode(anchor))
