@@ -20,7 +20,7 @@ claim never uses shell.run except [runner.attempt]
 claim never uses store.Claim.save except [runner.attempt, skip.give_up]
 
 // Only a check or a confirmation changes the record of the time, and only a person confirms.
-claim never uses io.save except [store.Claim.save, store.ClockLock.save, Store.take_turn]
+claim never uses io.save except [store.Claim.save, store.ClockLock.save, store.ClockLock.save_turn]
 claim never uses store.ClockLock.save except [Store.check_clock, confirmation.save_answer]
 
 claim before confirmation.save_answer(_, stated) {

@@ -13,7 +13,7 @@ pub type Progress {
   pub readonly status: Status,
   // How many times the job has been started since `done_until` last moved.
   pub readonly attempts: Size,
-  // Higher for jobs that were started more recently. A date wouldn't do, since dates can go back.
+  // Higher for jobs that were started more recently (see turns.stet).
   pub readonly turn: Size,
 }
   // What's done stays done.

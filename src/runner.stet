@@ -11,6 +11,7 @@ import ./schedule { Period }
 import ./shell { Ending }
 import ./store { Claim, Store }
 import ./trust { Allowance, Finding }
+import ./turns { Candidate, Turns }
 import ./wording
 
 // How long a caller that a signal has stopped may take to check the clock. That needs time of its
@@ -25,14 +26,10 @@ type Shift {
   // The jobs that this caller may start.
   wanted: Set<Name>,
   budget: Budget,
-  // The highest that it has read in any job's progress.
-  latest_turn: Size = 0,
+  turns: Turns = Turns.new(),
   // These wait for the next caller.
   failed: Set<Text> = Set(),
 }
-
-// A job that could start when the round began.
-data Candidate { job: Job, is_partial: Bool, turn: Size }
 
 type Attempt =
   | ran(Period, Ending)
@@ -89,7 +86,7 @@ fn Shift.work_round(edit self, finding: Finding) -> Bool {
   claim before shell.run(job, _, _) { has_time_for(job, old @budget) }
 
   var has_changed = false
-  for next in @list_startable(finding) {
+  for next in @begin_round(finding) {
     invariant @budget.is_first_turn == (old @budget.is_first_turn and shell.run never called)
 
     if tasks.is_canceled() { break }
@@ -103,101 +100,100 @@ fn Shift.work_round(edit self, finding: Finding) -> Bool {
   has_changed
 }
 
-// Partial runs come last. Otherwise the job that has waited longest comes first, so neither a
-// backlog nor a job that keeps failing can take every offer. This takes no locks, so `attempt` has
-// to look again.
-fn Shift.list_startable(edit self, finding: Finding) -> List<Candidate> {
-  records = @read_records()
+// Reads every job's progress, gives up on the jobs whose progress can't be used, and returns those
+// that may start, in order. This takes no locks, so `attempt` has to look again.
+fn Shift.begin_round(edit self, finding: Finding) -> List<Candidate> {
+  (records, problems) = read_progress(@state, @setup.jobs)
+  for (name, problem) in problems {
+    if @is_wanted(name) { @give_up_on(name, problem) }
+  }
+
+  @turns.note(records)
+  turns.in_order(@list_startable(records, finding))
+}
+
+// Returns the progress that can be used, and what's wrong with each of the others. That includes
+// jobs that this caller won't start, since others may follow them as far as they got.
+fn read_progress(state: Store, listed: [Job]) -> (Records, List<(Name, Text)>) {
+  var records = Records(), problems = List<(Name, Text)>()
+  for job in listed {
+    record = state.progress_of(job.name) catch e {
+      problems.push((job.name, "{e}"))
+      continue
+    }
+
+    records[job.name] = record
+  }
+
+  (records, problems)
+}
+
+fn Shift.list_startable(self, records: Records, finding: Finding) -> List<Candidate> {
   var startable = List<Candidate>()
   for job in @setup.jobs {
-    if not @is_wanted(job) { continue }
+    if not @is_wanted(job.name) { continue }
     record = records.get(job.name) else continue
     next = job.next_run(record.done_until, finding, records) else continue
     startable.push(Candidate { job, is_partial: next.is_partial, turn: record.turn })
   }
 
-  startable.sorted_by(next => (next.is_partial, next.turn))
+  startable
 }
 
-fn Shift.is_wanted(self, job: Job) -> Bool { @wanted.has(job.name) and not @failed.has(job.name) }
-
-// This reads every job's. Others may follow one that has failed, as far as it got, and a new turn
-// has to come after those of the jobs that `--only` leaves out.
-fn Shift.read_records(edit self) -> Records {
-  var records = Records()
-  for job in copy @setup.jobs {
-    record = @state.progress_of(job.name) catch e {
-      if @is_wanted(job) { @give_up_on(job, "{e}") }
-      continue
-    }
-
-    @latest_turn = max(@latest_turn, record.turn)
-    records[job.name] = record
-  }
-
-  records
-}
+fn Shift.is_wanted(self, name: Name) -> Bool { @wanted.has(name) and not @failed.has(name) }
 
 // Returns false if the job was passed over. Any other outcome may have released another job.
 fn Shift.give_turn(edit self, next: Candidate) -> Bool {
   job = next.job
-  tried = attempt(
-    @state,
-    job,
-    next.is_partial,
-    next.turn,
-    @setup.allowance(),
-    edit @budget,
-    @latest_turn,
-  ) catch e {
-    @give_up_on(job, "{e}")
+  tried = attempt(@state, next, @setup.allowance(), edit @budget, @turns) catch e {
+    @give_up_on(job.name, "{e}")
     return true
   }
 
   :ran(period, ending) = tried else return tried is :outdated
   match ending {
     :succeeded => Console.print("{job.name}: done {wording.period(period)}")
-    :failed(reason) => @give_up_on(job, "the run for {wording.period(period)} {reason}")
+    :failed(reason) => @give_up_on(job.name, "the run for {wording.period(period)} {reason}")
   }
 
   true
 }
 
-fn Shift.give_up_on(edit self, job: Job, reason: Str) {
-  @failed.add(job.name)
-  io.print_error("chores: {job.name}: {reason}")
+fn Shift.give_up_on(edit self, name: Name, reason: Str) {
+  @failed.add(name)
+  io.print_error("chores: {name}: {reason}")
 }
 
 // Claims the job, and runs it for the oldest period that it owes.
 fn attempt(
   state: Store,
-  job: Job,
-  may_be_partial: Bool,
-  listed_turn: Size,
+  next: Candidate,
   allowance: Allowance,
   edit budget: Budget,
-  latest_turn: Size,
+  taken: Turns,
 ) -> Attempt {
   // The progress is read, and the clock judged, only once the job is locked.
-  claim before Store.progress_of(_, _) { Store.try_claim(_, job.name) returned some(_) }
+  claim before Store.progress_of(_, _) { Store.try_claim(_, next.job.name) returned some(_) }
   claim before Store.check_clock(_, _) { Store.try_claim returned some(_) }
 
   // It runs this job's command, at most once, and only after saving that it has started.
   claim shell.run.calls.size <= 1
   claim before shell.run(started, _, _) {
-    started == job and last Claim.save(_, saving) returned _ and saving.status is :started
+    started == next.job and last Claim.save(_, saving) returned _ and saving.status is :started
   }
 
   // A command takes up exactly where the saved progress ends.
   claim before shell.run(_, covered, _) {
     last Store.progress_of(_, name) returned saved
-      and name == job.name
-      and covered.start == max(saved.done_until else job.schedule.from, job.schedule.from)
+      and name == next.job.name
+      and covered.start == max(saved.done_until else next.job.schedule.from, next.job.schedule.from)
   }
 
   // A catch-up job takes one period at a time.
   claim before shell.run(_, covered, _) {
-    if job.schedule.missed is :catch_up { covered.end - covered.start <= job.schedule.length }
+    if next.job.schedule.missed is :catch_up {
+      covered.end - covered.start <= next.job.schedule.length
+    }
   }
 
   // Catch-up and deletion need a clock that isn't ahead or disputed, by which the period has ended.
@@ -243,24 +239,23 @@ fn attempt(
   // However a command ends, and even if that can't be saved, it tries to cut the log.
   claim after shell.run(_, _, _) returned _ { Claim.cut_log called }
 
+  job = next.job
   held = state.try_claim(job.name) else return :passed_over
   others = state.readable_progress(job.awaited())
   found = state.progress_of(job.name)
-
-  // If another caller has started it meanwhile, the rest of the round has now waited longer.
-  if found.turn != listed_turn { return :outdated }
+  if next.has_lost_its_place(found) { return :outdated }
 
   // The clock may have jumped, or been disputed, during the previous command.
   finding = state.check_clock(allowance)
   Run { period, is_partial } = job.next_run(found.done_until, finding, others) else return :outdated
-  if is_partial and not may_be_partial { return :outdated }
+  if is_partial and not next.is_partial { return :outdated }
 
   // Otherwise a power cut could have a summary run again, after its readings have been deleted.
   for other in job.after { state.sync_progress(other.name) }
 
   // If the disk can't be written, it's better to find out before the work than after it.
   var record = copy found
-  record.start(state.take_turn(latest_turn))
+  record.start(taken.take_next(state))
   held.save(record)
 
   // The clock's lock or a slow disk may have used up the offer, so this comes after every wait.

@@ -2,7 +2,7 @@
 //
 //     clock/anchor.json          the last trusted time
 //     clock/refused              there from a refused confirmation until one succeeds
-//     clock/turn                 the latest turn that any caller has taken
+//     clock/turn                 the latest turn that any caller has taken (see turns.stet)
 //     jobs/NAME/progress.json    how far the job has got
 //     jobs/NAME/output.log       the end of what its latest command printed
 //     jobs/NAME/work/            where its commands start
@@ -56,17 +56,6 @@ pub fn Store.check_clock(self, allowance: Allowance) -> Finding {
   Finding { judgment, is_disputed: held.has_refusal() }
 }
 
-// Returns a turn that comes after `latest_saved`, and after any that a caller has taken since that
-// was read from the jobs' progress. So only callers that are still alive need the file, and it
-// isn't synced. A power cut may damage it, which loses nothing.
-pub fn Store.take_turn(self, latest_saved: Size) -> Size {
-  held = @lock_clock()
-  latest_taken = (load<Size>(held.turn_file) catch Damaged(_) { none }) else 0
-  turn = progress.next_count(max(latest_saved, latest_taken))
-  io.save(held.turn_file, json.encode(turn), durable: false)
-  turn
-}
-
 // The sole right to read and change what's in clock/, until it's dropped.
 pub type ClockLock { anchor_file: Path, refusal_file: Path, turn_file: Path, lock: io.Lock }
 
@@ -96,6 +85,15 @@ pub fn ClockLock.save(self, anchor: Anchor) {
   claim if succeeds { is_saved(anchor) }
 
   io.save(@anchor_file, json.encode(anchor))
+}
+
+// A power cut may damage the file, which loses nothing that the jobs' progress doesn't have.
+pub fn ClockLock.load_turn(self) -> Size {
+  (load<Size>(@turn_file) catch Damaged(_) { none }) else 0
+}
+
+pub fn ClockLock.save_turn(self, turn: Size) {
+  io.save(@turn_file, json.encode(turn), durable: false)
 }
 
 // Another caller may change this at any time, unless you hold the job's Claim.
