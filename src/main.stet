@@ -14,10 +14,10 @@ import ./store { Store }
 import ./trust { Finding }
 import ./wording
 
-// There's no way round the claims of `runner.attempt` and `skip.give_up`.
-claim never uses programs except [runner.attempt, restart.with_stop_signals_blocked]
-claim never uses shell.run except [runner.attempt]
-claim never uses store.Claim.save except [runner.attempt, skip.give_up]
+// There's no way round the claims of `runner.Shift.attempt` and `skip.give_up`.
+claim never uses programs except [runner.Shift.attempt, restart.with_stop_signals_blocked]
+claim never uses shell.run except [runner.Shift.attempt]
+claim never uses store.Claim.save except [runner.Shift.attempt, skip.give_up]
 
 // Only a check or a confirmation changes the record of the time, and only a person confirms.
 claim never uses io.save except [store.Claim.save, store.ClockLock.save, store.ClockLock.save_turn]
@@ -169,7 +169,7 @@ fn perform(options: Options) -> Outcome {
   }
 
   // A skip starts no command.
-  claim if options.action is :skip(_, _) { runner.attempt never called }
+  claim if options.action is :skip(_, _) { runner.Shift.attempt never called }
 
   state = Store { folder: options.state?.path() else "/var/lib/chores" }
   jobs_file: Path = options.jobs?.path() else "/etc/chores.json"

@@ -5,12 +5,12 @@ import io
 import tasks
 import ./budget { Budget }
 import ./config { Config }
-import ./jobs { Job, Name, Records, Run }
+import ./jobs { Job, Name, Records }
 import ./progress { Progress }
 import ./schedule { Period }
 import ./shell { Ending }
 import ./store { Claim, Store }
-import ./trust { Allowance, Finding }
+import ./trust { Finding }
 import ./turns { Candidate, Turns }
 import ./wording
 
@@ -145,7 +145,7 @@ fn Shift.is_wanted(self, name: Name) -> Bool { @wanted.has(name) and not @failed
 // Returns false if the job was passed over. Any other outcome may have released another job.
 fn Shift.give_turn(edit self, next: Candidate) -> Bool {
   job = next.job
-  tried = attempt(@state, next, @setup.allowance(), edit @budget, @turns) catch e {
+  tried = @attempt(next) catch e {
     @give_up_on(job.name, "{e}")
     return true
   }
@@ -165,13 +165,9 @@ fn Shift.give_up_on(edit self, name: Name, reason: Str) {
 }
 
 // Claims the job, and runs it for the oldest period that it owes.
-fn attempt(
-  state: Store,
-  next: Candidate,
-  allowance: Allowance,
-  edit budget: Budget,
-  taken: Turns,
-) -> Attempt {
+fn Shift.attempt(edit self, next: Candidate) -> Attempt {
+  spec schedule = next.job.schedule
+
   // The progress is read, and the clock judged, only once the job is locked.
   claim before Store.progress_of(_, _) { Store.try_claim(_, next.job.name) returned some(_) }
   claim before Store.check_clock(_, _) { Store.try_claim returned some(_) }
@@ -186,14 +182,12 @@ fn attempt(
   claim before shell.run(_, covered, _) {
     last Store.progress_of(_, name) returned saved
       and name == next.job.name
-      and covered.start == max(saved.done_until else next.job.schedule.from, next.job.schedule.from)
+      and covered.start == max(saved.done_until else schedule.from, schedule.from)
   }
 
   // A catch-up job takes one period at a time.
   claim before shell.run(_, covered, _) {
-    if next.job.schedule.missed is :catch_up {
-      covered.end - covered.start <= next.job.schedule.length
-    }
+    if schedule.missed is :catch_up { covered.end - covered.start <= schedule.length }
   }
 
   // Catch-up and deletion need a clock that isn't ahead or disputed, by which the period has ended.
@@ -239,33 +233,51 @@ fn attempt(
   // However a command ends, and even if that can't be saved, it tries to cut the log.
   claim after shell.run(_, _, _) returned _ { Claim.cut_log called }
 
-  job = next.job
-  held = state.try_claim(job.name) else return :passed_over
-  others = state.readable_progress(job.awaited())
-  found = state.progress_of(job.name)
-  if next.has_lost_its_place(found) { return :outdated }
-
-  // The clock may have jumped, or been disputed, during the previous command.
-  finding = state.check_clock(allowance)
-  Run { period, is_partial } = job.next_run(found.done_until, finding, others) else return :outdated
-  if is_partial and not next.is_partial { return :outdated }
+  held = @state.try_claim(next.job.name) else return :passed_over
+  (found, period) = @look_again(next) else return :outdated
 
   // Otherwise a power cut could have a summary run again, after its readings have been deleted.
-  for other in job.after { state.sync_progress(other.name) }
+  for other in next.job.after { @state.sync_progress(other.name) }
 
-  // If the disk can't be written, it's better to find out before the work than after it.
+  record = @save_start(next.job, held, found) else return :passed_over
+  @budget.is_first_turn = false
+  :ran(period, run_and_record(next.job, period, held, record))
+}
+
+// Returns the claimed job's progress and the period to run, or none if the job no longer belongs at
+// this place in the round.
+fn Shift.look_again(self, next: Candidate) -> (Progress, Period)? {
+  others = @state.readable_progress(next.job.awaited())
+  found = @state.progress_of(next.job.name)
+  if next.has_lost_its_place(found) { return none }
+
+  // The clock may have jumped, or been disputed, during the previous command.
+  finding = @state.check_clock(@setup.allowance())
+  due = try next.job.next_run(found.done_until, finding, others)
+  if due.is_partial and not next.is_partial { return none }
+  (found, due.period)
+}
+
+// Takes a turn, saves that the job has started, and returns what it saved. If the disk can't be
+// written, it's better to find out before the work than after it.
+//
+// If the job no longer fits, it puts back what was found, and returns none.
+fn Shift.save_start(self, job: Job, held: Claim, found: Progress) -> Progress? {
   var record = copy found
-  record.start(taken.take_next(state))
+  record.start(@turns.take_next(@state))
   held.save(record)
 
   // The clock's lock or a slow disk may have used up the offer, so this comes after every wait.
-  if not budget.fits(job.time_limit, Clock.monotonic()) {
-    as_cleanup(() => held.save(found))
-    return :passed_over
-  }
+  if @budget.fits(job.time_limit, Clock.monotonic()) { return record }
+  as_cleanup(() => held.save(found))
+  none
+}
 
-  budget.is_first_turn = false
+fn run_and_record(job: Job, period: Period, held: Claim, started: Progress) -> Ending {
+  proved require if started.done_until is some(done) { done <= period.end }
+
   ending = shell.run(job, period, held)
+  var record = copy started
   match ending {
     :succeeded => record.complete(period)
     :failed(reason) => record.note_failure(reason)
@@ -273,7 +285,7 @@ fn attempt(
 
   // A signal mustn't stop this, or a completed period would run again.
   tasks.uncanceled(forever, () => wrap_up(job, held, record))
-  :ran(period, ending)
+  ending
 }
 
 // The result is saved first, so that no trouble with the log can lose it. But if the log has filled
