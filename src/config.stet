@@ -1,4 +1,7 @@
-// Reads the technician's list of jobs.
+// Reads the technician's list of jobs, and refuses one that has any mistake.
+//
+// The search for a cycle isn't proved free of panics, so a module that says `must not panic` can't
+// import this one.
 import io
 import json { Json }
 import system
@@ -75,14 +78,20 @@ pub fn load(file: Path) -> Config {
 }
 
 fn parse(contents: [u8]) -> Config {
+  (listed, longest_shutdown) = decode(contents)
+  if order.find_cycle(listed) is some(names) { fail Cycle { names } }
+  Config { longest_shutdown, jobs: listed }
+}
+
+fn decode(contents: [u8]) -> (List<Job>, Limit) {
+  claim never panics
+
   file = json.decode_strict<ConfigFile>(contents)
   known = Map.of(
     file.jobs,
     entry => (Text(entry.name), Prerequisite { name: entry.name, from: entry.from }),
   )
-  listed = file.jobs.map(entry => job_of(entry, known))
-  if order.find_cycle(listed) is some(names) { fail Cycle { names } }
-  Config { longest_shutdown: file.longest_shutdown.length, jobs: listed }
+  (file.jobs.map(entry => job_of(entry, known)), file.longest_shutdown.length)
 }
 
 fn job_of(entry: Entry, known: Map<Text, Prerequisite>) -> Job {

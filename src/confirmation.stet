@@ -26,6 +26,7 @@ pub fn confirm(state: Store, jobs_file: Path, stated: Moment) -> Bool {
 
 // Saves a new record of the time, or else saves a refusal and fails with it.
 fn save_answer(state: Store, stated: Moment) {
+  claim never panics
   claim before machine.read() { Store.lock_clock returned _ }
   claim before ClockLock.save(_, saving) {
     last machine.read returned reading and trust.confirm(reading, stated) == saving

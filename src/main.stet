@@ -116,8 +116,9 @@ fn run_jobs(state: Store, jobs_file: Path, run: Run) -> Outcome {
     some(goal) => order.needed_for(goal, setup.jobs) else fail no_such_job(jobs_file, goal)
   }
 
+  plan = runner.Plan { jobs: setup.jobs, wanted, allowance: setup.allowance() }
   (summary, received) = sockets.until_signal([:int, :term, :hup], stop_wait, () => {
-    runner.run(state, setup, wanted, run.offer, began)
+    runner.run(state, plan, run.offer, began)
   })
 
   if received is some(signal) { Signals.exit_with_signal(signal) }
@@ -129,7 +130,7 @@ fn run_jobs(state: Store, jobs_file: Path, run: Run) -> Outcome {
 }
 
 fn print_report(state: Store, setup: Config) -> Outcome {
-  owed = report.prepare(state, setup)
+  owed = report.prepare(state, setup.jobs, setup.allowance())
   Console.print(owed.text)
   Outcome.of(owed.finding, owed.has_failures)
 }

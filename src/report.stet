@@ -2,20 +2,19 @@
 must not panic
 
 import unicode
-import ./config { Config }
 import ./jobs { Job, Records }
 import ./progress { Progress }
 import ./store { Store }
-import ./trust { Finding }
+import ./trust { Allowance, Finding }
 import ./wording
 
 pub data Report { text: Text, finding: Finding?, has_failures: Bool }
 
 // It's most needed when something is wrong, so it goes on past state that can't be used.
-pub fn prepare(state: Store, setup: Config) -> Report {
+pub fn prepare(state: Store, listed: [Job], allowance: Allowance) -> Report {
   var finding: Finding? = none, has_failures = false
   heading = {
-    checked = state.check_clock(setup.allowance())
+    checked = state.check_clock(allowance)
     finding = checked
     wording.clock(checked)
   } catch e {
@@ -23,11 +22,11 @@ pub fn prepare(state: Store, setup: Config) -> Report {
     "The clock can't be checked, so no job runs: {e}"
   }
 
-  awaited = Set.of(setup.jobs.flat_map(job => job.awaited()))
+  awaited = Set.of(listed.flat_map(job => job.awaited()))
   records = state.readable_progress(awaited.keys())
 
   var rows: List<List<Text>> = [["JOB", "OWED", "SINCE", "NEEDS", "STATUS"]]
-  for job in setup.jobs {
+  for job in listed {
     rows.push(row(state, job, finding, records) catch e {
       has_failures = true
       [job.name, "?", "?", "?", "{e}"]

@@ -4,13 +4,12 @@ must not panic
 import io
 import tasks
 import ./budget { Budget }
-import ./config { Config }
 import ./jobs { Job, Name, Records }
 import ./progress { Progress }
 import ./schedule { Period }
 import ./shell { Ending }
 import ./store { Claim, Store }
-import ./trust { Finding }
+import ./trust { Allowance, Finding }
 import ./turns { Candidate, Turns }
 import ./wording
 
@@ -20,11 +19,12 @@ const last_check_wait = 5s
 
 pub data Summary { finding: Finding, has_failures: Bool }
 
+// Every job in the jobs file, those that this caller may start, and what its checks allow for.
+pub data Plan { jobs: List<Job>, wanted: Set<Name>, allowance: Allowance }
+
 type Shift {
   state: Store,
-  setup: Config,
-  // The jobs that this caller may start.
-  wanted: Set<Name>,
+  plan: Plan,
   budget: Budget,
   turns: Turns = Turns.new(),
   // These wait for the next caller.
@@ -47,13 +47,7 @@ spec fn has_time_for(job: Job, budget: Budget) -> Bool {
 
 // Works in rounds, in which each job that may start gets one period, until nothing more can be
 // started.
-pub fn run(
-  state: Store,
-  setup: Config,
-  wanted: Set<Name>,
-  offer: Duration,
-  began: MonotonicTime,
-) -> Summary {
+pub fn run(state: Store, plan: Plan, offer: Duration, began: MonotonicTime) -> Summary {
   claim before shell.run(job, _, _) { has_time_for(job, Budget { offer, began }) }
 
   // A jump during a command doesn't go unseen, even if a signal stops the caller.
@@ -61,14 +55,14 @@ pub fn run(
     after shell.run(_, _, _) returned _ { Store.check_clock returned _ }
   }
 
-  var shift = Shift { state, setup, wanted, budget: Budget { offer, began } }
+  var shift = Shift { state, plan, budget: Budget { offer, began } }
   loop {
     invariant not shift.budget.is_first_turn or shell.run never called
 
     finding = if tasks.is_canceled() {
-      tasks.uncanceled(last_check_wait, () => state.check_clock(setup.allowance()))
+      tasks.uncanceled(last_check_wait, () => state.check_clock(plan.allowance))
     } else {
-      as_cleanup(() => state.check_clock(setup.allowance()))
+      as_cleanup(() => state.check_clock(plan.allowance))
     }
 
     goes_on = not tasks.is_canceled() and finding.judgment is not none and shift.work_round(finding)
@@ -103,7 +97,7 @@ fn Shift.work_round(edit self, finding: Finding) -> Bool {
 // Reads every job's progress, gives up on the jobs whose progress can't be used, and returns those
 // that may start, in order. This takes no locks, so `attempt` has to look again.
 fn Shift.begin_round(edit self, finding: Finding) -> List<Candidate> {
-  (records, problems) = read_progress(@state, @setup.jobs)
+  (records, problems) = read_progress(@state, @plan.jobs)
   for (name, problem) in problems {
     if @is_wanted(name) { @give_up_on(name, problem) }
   }
@@ -130,7 +124,7 @@ fn read_progress(state: Store, listed: [Job]) -> (Records, List<(Name, Text)>) {
 
 fn Shift.list_startable(self, records: Records, finding: Finding) -> List<Candidate> {
   var startable = List<Candidate>()
-  for job in @setup.jobs {
+  for job in @plan.jobs {
     if not @is_wanted(job.name) { continue }
     record = records.get(job.name) else continue
     next = job.next_run(record.done_until, finding, records) else continue
@@ -140,7 +134,7 @@ fn Shift.list_startable(self, records: Records, finding: Finding) -> List<Candid
   startable
 }
 
-fn Shift.is_wanted(self, name: Name) -> Bool { @wanted.has(name) and not @failed.has(name) }
+fn Shift.is_wanted(self, name: Name) -> Bool { @plan.wanted.has(name) and not @failed.has(name) }
 
 // Returns false if the job was passed over. Any other outcome may have released another job.
 fn Shift.give_turn(edit self, next: Candidate) -> Bool {
@@ -252,7 +246,7 @@ fn Shift.look_again(self, next: Candidate) -> (Progress, Period)? {
   if next.has_lost_its_place(found) { return none }
 
   // The clock may have jumped, or been disputed, during the previous command.
-  finding = @state.check_clock(@setup.allowance())
+  finding = @state.check_clock(@plan.allowance)
   due = try next.job.next_run(found.done_until, finding, others)
   if due.is_partial and not next.is_partial { return none }
   (found, due.period)
