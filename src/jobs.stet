@@ -28,7 +28,7 @@ pub type Records = Map<Text, Progress>
 // Returns how far the job has got, or none if it has reached nothing.
 fn Prerequisite.reached(self, records: Records) -> Moment? {
   record = try records.get(@name)
-  max(record.done_until else @from, @from)
+  schedule.reached(@from, record.done_until)
 }
 
 pub fn Job.awaited(self) -> List<Name> { @after.map(other => copy other.name) }
@@ -40,20 +40,27 @@ fn Job.is_held(self, finding: Finding) -> Bool {
 // Whether a wrong date could make the job do lasting harm.
 fn Job.is_sensitive(self) -> Bool { @deletes or @schedule.missed is :catch_up }
 
-// Returns the time that decides how far this job may run.
-pub fn Job.now(self, judgment: Judgment) -> Moment {
-  if @is_sensitive() { return judgment.clock }
+// Returns the time up to which the job's periods are owed, whether or not it may run for them.
+pub fn Job.owes_until(self, judgment: Judgment) -> Moment {
   match judgment.verdict {
     :trusted => judgment.clock
     :behind => judgment.counted
+    // This is what a confirmation would release.
+    :ahead if @is_sensitive() => judgment.clock
     // The jump may be real, so it earns one run. If the job followed it all the way to a wrong
     // year, it would have nothing to do until that year really came.
     :ahead => min(judgment.clock, judgment.counted + @schedule.length)
   }
 }
 
+// Returns the time up to which the job may run, unless it's held. A clock that's behind stops a
+// sensitive job short of what it owes.
+fn Job.runs_until(self, judgment: Judgment) -> Moment {
+  if @is_sensitive() { judgment.clock } else { @owes_until(judgment) }
+}
+
 // Returns the period that the job may run for now, if there is one.
-pub fn Job.next_period(self, done_until: Moment?, finding: Finding) -> Period? {
+fn Job.next_period(self, done_until: Moment?, finding: Finding) -> Period? {
   spec is_sensitive = @deletes or @schedule.missed is :catch_up
   spec is_in_dispute = is_sensitive and finding.is_disputed
   claim if finding.judgment is none or is_in_dispute { result is none }
@@ -74,7 +81,7 @@ pub fn Job.next_period(self, done_until: Moment?, finding: Finding) -> Period? {
   }
 
   if @is_held(finding) { return none }
-  @schedule.next_owed(done_until, @now(try finding.judgment))
+  @schedule.next_owed(done_until, @runs_until(try finding.judgment))
 }
 
 // Every job that it waits for has progress that can be used, and has completed or given up
@@ -130,8 +137,23 @@ pub fn Job.next_run(self, done_until: Moment?, finding: Finding, records: Record
   Run { period: try @schedule.next_owed(done_until, limit), is_partial: true }
 }
 
+// Whether a job that owes a period may run, or else what stops it.
+pub type Readiness =
+  | ready
+  | held                 // The clock doesn't allow it.
+  | waiting(List<Name>)  // These jobs haven't reached the end of its oldest period.
+
+pub fn Job.readiness(self, done_until: Moment?, finding: Finding, records: Records) -> Readiness {
+  claim (result is :ready) == (@next_run(done_until, finding, records) is not none)
+  claim if result is :waiting(others) { not others.is_empty() }
+
+  if @next_run(done_until, finding, records) is not none { return :ready }
+  if @next_period(done_until, finding) is none { return :held }
+  :waiting(@waits_for(done_until, records))
+}
+
 // Returns the jobs that it waits for which haven't reached the end of its oldest period.
-pub fn Job.waits_for(self, done_until: Moment?, records: Records) -> List<Name> {
+fn Job.waits_for(self, done_until: Moment?, records: Records) -> List<Name> {
   due = @schedule.next_due(done_until)
   @after
     .filter(other => not (other.reached(records) is some(reached) and reached >= due))

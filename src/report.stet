@@ -2,7 +2,7 @@
 must not panic
 
 import unicode
-import ./jobs { Job, Records }
+import ./jobs { Job, Readiness, Records }
 import ./progress { Progress }
 import ./store { Store }
 import ./trust { Allowance, Finding }
@@ -37,38 +37,45 @@ pub fn prepare(state: Store, listed: [Job], allowance: Allowance) -> Report {
   Report { text: "{heading}\n\n{listing.trim_end()}", finding, has_failures }
 }
 
+// What a job owes: how many periods, when the oldest starts, and how many runs would clear them.
+data Backlog { periods: Int, since: Moment, runs: Int }
+
 fn row(state: Store, job: Job, finding: Finding?, records: Records) -> List<Text> {
   (record, is_running) = look_at(state, job)
-  now = match finding?.judgment {
-    // A clock that's behind may hold a job up, but doesn't lessen what it owes.
-    some(seen) if seen.verdict is :behind => seen.counted
-    some(seen) => job.now(seen)
-    none => Clock.now()
+  owed = backlog(job, record.done_until, owed_until(job, finding))
+  status = if is_running {
+    "running"
+  } else if owed is none {
+    "next due {wording.moment(job.schedule.next_due(record.done_until))}"
+  } else {
+    describe(readiness(job, record, finding, records)) + last_attempt(record)
   }
 
-  oldest = job.schedule.next_owed(record.done_until, now) else {
-    due = wording.moment(job.schedule.next_due(record.done_until))
-    return [job.name, "0", "-", "-", if is_running { "running" } else { "next due {due}" }]
-  }
+  (count, since, needs) = figures(owed, job.time_limit)
+  [job.name, count, since, needs, status]
+}
 
-  owed = job.schedule.count_owed(record.done_until, now)
+// With no verdict on the clock, there's only the clock itself to go by.
+fn owed_until(job: Job, finding: Finding?) -> Moment {
+  if finding?.judgment is some(seen) { job.owes_until(seen) } else { Clock.now() }
+}
+
+// Returns none if nothing is owed.
+fn backlog(job: Job, done_until: Moment?, now: Moment) -> Backlog? {
+  oldest = try job.schedule.next_owed(done_until, now)
+  periods = job.schedule.count_owed(done_until, now)
   runs = match job.schedule.missed {
-    :catch_up => owed
+    :catch_up => periods
     :run_once => 1
   }
 
-  may_run = finding is some(seen) and job.next_period(record.done_until, seen) is not none
-  others = job.waits_for(record.done_until, records)
-  readiness = if not may_run {
-    "held"
-  } else if others.is_empty() {
-    "ready"
-  } else {
-    "waiting for {others.join(", ")}"
-  }
+  Backlog { periods, since: oldest.start, runs }
+}
 
-  status = if is_running { "running" } else { readiness + last_attempt(record) }
-  [job.name, "{owed}", wording.moment(oldest.start), wording.total(job.time_limit, runs), status]
+// If the clock can't be checked, no job runs.
+fn readiness(job: Job, record: Progress, finding: Finding?, records: Records) -> Readiness {
+  found = finding else return :held
+  job.readiness(record.done_until, found, records)
 }
 
 // Returns the job's progress, and whether it's running. Only its lock can tell that from an
@@ -78,6 +85,20 @@ fn look_at(state: Store, job: Job) -> (Progress, Bool) {
   if record.status is not :started { return (record, false) }
   _held = state.try_claim(job.name) else return (record, true)
   (state.progress_of(job.name), false)
+}
+
+// Writes the columns OWED, SINCE and NEEDS.
+fn figures(owed: Backlog?, time_limit: Duration) -> (Text, Text, Text) {
+  Backlog { periods, since, runs } = owed else return ("0", "-", "-")
+  ("{periods}", wording.moment(since), wording.total(time_limit, runs))
+}
+
+fn describe(standing: Readiness) -> Text {
+  match standing {
+    :ready => "ready"
+    :held => "held"
+    :waiting(others) => "waiting for {others.join(", ")}"
+  }
 }
 
 fn last_attempt(record: Progress) -> Text {

@@ -48,7 +48,7 @@ pub fn Schedule.next_owed(self, done_until: Moment?, now: Moment) -> Period? {
     :run_once => due + (now - due).round_down(@length)
   }
 
-  Period { start: @resume_at(done_until), end }
+  Period { start: reached(@from, done_until), end }
 }
 
 // Returns just the oldest period that's owed at `now`, even if the job would run once for several.
@@ -63,7 +63,7 @@ pub fn Schedule.next_due(self, done_until: Moment?) -> Moment {
   claim result - resumes <= @length
   claim if result < end_of_time { result > resumes and @is_boundary(result) }
 
-  @from + (@resume_at(done_until) - @from).round_down(@length) + @length
+  @from + (reached(@from, done_until) - @from).round_down(@length) + @length
 }
 
 // Counts the periods that have ended by `now` and aren't done.
@@ -72,4 +72,5 @@ pub fn Schedule.count_owed(self, done_until: Moment?, now: Moment) -> Int {
   if now < due { 0 } else { (now - due) / @length + 1 }
 }
 
-fn Schedule.resume_at(self, done_until: Moment?) -> Moment { max(done_until else @from, @from) }
+// Returns how far a job has got, which is where its next period starts.
+pub fn reached(from: Moment, done_until: Moment?) -> Moment { max(done_until else from, from) }
