@@ -5,9 +5,9 @@
 const start_up = 1s
 
 // The offer runs from `began`, whether the caller is working or waiting.
-pub data Budget { offer: Duration, began: MonotonicTime, is_first_turn: Bool = true }
+pub data Budget { offer: Duration, began: MonotonicTime, is_first_command: Bool = true }
 
 pub fn Budget.fits(self, time_limit: Duration, now: MonotonicTime) -> Bool {
   spent = now - @began
-  time_limit <= if @is_first_turn and spent <= start_up { @offer } else { @offer - spent }
+  time_limit <= if @is_first_command and spent <= start_up { @offer } else { @offer - spent }
 }

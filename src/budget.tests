@@ -1,7 +1,7 @@
 // Whether a job of one minute fits.
-fn fits_after(offer: Duration, spent: Duration, is_first_turn: Bool) -> Bool {
+fn fits_after(offer: Duration, spent: Duration, is_first_command: Bool) -> Bool {
   began = Clock.monotonic()
-  Budget { offer, began, is_first_turn }.fits(1m, began + spent)
+  Budget { offer, began, is_first_command }.fits(1m, began + spent)
 }
 
 test "a job fits until the instant that less than its limit is left" {

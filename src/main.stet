@@ -64,29 +64,29 @@ data Options {
 }
 
 type Action =
-  | run(Run)  // work on the overdue jobs that fit in the time offered
+  | run(RunOptions)  // work on the overdue jobs that fit in the time offered
   | report  // list what's still owed
   | confirm(time: Moment)  // trust the clock, given the real time, like 2027-03-01T09:00:00Z
   | skip(job: Text, time: Moment)  // give up the job's oldest owed period, which starts at TIME
 
-data Run {
+data RunOptions {
   offer: Offer,  // how long you can spare, like 90s or 5m
   only: Text?,   // work on just this job, and the jobs that it waits for
 }
 
 type Offer = Duration where it >= 0s, "can't be negative"
 
-Run is cli.Cli { offer as "--for DURATION", only as "--only JOB" }
+RunOptions is cli.Cli { offer as "--for DURATION", only as "--only JOB" }
 
 Options is cli.Cli {
   jobs as "--jobs FILE", state as "--state FOLDER", action as "COMMAND"
 }
 
-table Outcome    | exit_code: u8 {
-  fine           | 0
-  failed         | 1
-  bad_jobs       | 2
-  clock_in_doubt | 3
+table Outcome           | exit_code: u8 {
+  fine                  | 0
+  failed                | 1
+  bad_jobs              | 2
+  clock_needs_attention | 3
 }
 
 fn Outcome.of(finding: Finding?, has_failures: Bool) -> Outcome {
@@ -95,7 +95,7 @@ fn Outcome.of(finding: Finding?, has_failures: Bool) -> Outcome {
   } else if finding is some(found) and not found.needs_attention() {
     :fine
   } else {
-    :clock_in_doubt
+    :clock_needs_attention
   }
 }
 
@@ -108,7 +108,7 @@ fn no_such_job(file: Path, name: Str) -> BadJobs {
   BadJobs { message: "{file.display()} has no job named \"{name}\"" }
 }
 
-fn run_jobs(state: Store, jobs_file: Path, run: Run) -> Outcome {
+fn run_jobs(state: Store, jobs_file: Path, run: RunOptions) -> Outcome {
   began = Clock.monotonic()
   setup = config.load(jobs_file)
   wanted = match run.only {
@@ -150,7 +150,8 @@ fn skip_period(state: Store, jobs_file: Path, name: Str, start: Moment) -> Outco
   job = setup.jobs.first_where(listed => listed.name == name) else fail no_such_job(jobs_file, name)
   period = skip.give_up(state, job, start, setup.allowance()) catch e {
     return match e {
-      skip.ClockInDoubt(doubt) => complain(:clock_in_doubt, wording.clock(doubt.finding))
+      skip.ClockNeedsAttention(problem) =>
+        complain(:clock_needs_attention, wording.clock(problem.finding))
       skip.HalfSaved(half) => complain(
         :failed,
         "{name}: not skipped for certain, as a power cut may undo it: {half.cause}",

@@ -5,6 +5,7 @@ import unicode
 import ./jobs { Job, Readiness, Records }
 import ./progress { Progress }
 import ./store { Store }
+import ./timestamp
 import ./trust { Allowance, Finding }
 import ./wording
 
@@ -46,7 +47,7 @@ fn row(state: Store, job: Job, finding: Finding?, records: Records) -> List<Text
   status = if is_running {
     "running"
   } else if owed is none {
-    "next due {wording.moment(job.schedule.next_due(record.done_until))}"
+    "next due {timestamp.exact(job.schedule.next_due(record.done_until))}"
   } else {
     describe(readiness(job, record, finding, records)) + last_attempt(record)
   }
@@ -90,7 +91,7 @@ fn look_at(state: Store, job: Job) -> (Progress, Bool) {
 // Writes the columns OWED, SINCE and NEEDS.
 fn figures(owed: Backlog?, time_limit: Duration) -> (Text, Text, Text) {
   Backlog { periods, since, runs } = owed else return ("0", "-", "-")
-  ("{periods}", wording.moment(since), wording.total(time_limit, runs))
+  ("{periods}", timestamp.exact(since), wording.total(time_limit, runs))
 }
 
 fn describe(standing: Readiness) -> Text {

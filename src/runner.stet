@@ -39,7 +39,7 @@ type Attempt =
 // The job's limit fits in what the clock has just shown to be left of the offer. The first command
 // may have the whole offer, if it starts within a second.
 spec fn has_time_for(job: Job, budget: Budget) -> Bool {
-  is_first = budget.is_first_turn and shell.run never called
+  is_first = budget.is_first_command and shell.run never called
   last Clock.monotonic returned now
     and (job.time_limit <= budget.offer - (now - budget.began)
       or (is_first and now - budget.began <= 1s and job.time_limit <= budget.offer))
@@ -57,7 +57,7 @@ pub fn run(state: Store, plan: Plan, offer: Duration, began: MonotonicTime) -> S
 
   var shift = Shift { state, plan, budget: Budget { offer, began } }
   loop {
-    invariant not shift.budget.is_first_turn or shell.run never called
+    invariant not shift.budget.is_first_command or shell.run never called
 
     finding = if tasks.is_canceled() {
       tasks.uncanceled(last_check_wait, () => state.check_clock(plan.allowance))
@@ -76,12 +76,12 @@ pub fn run(state: Store, plan: Plan, offer: Duration, began: MonotonicTime) -> S
 fn Shift.work_round(edit self, finding: Finding) -> Bool {
   claim result or shell.run never called
   claim @budget.offer == old @budget.offer and @budget.began == old @budget.began
-  claim @budget.is_first_turn == (old @budget.is_first_turn and shell.run never called)
+  claim @budget.is_first_command == (old @budget.is_first_command and shell.run never called)
   claim before shell.run(job, _, _) { has_time_for(job, old @budget) }
 
   var has_changed = false
   for next in @begin_round(finding) {
-    invariant @budget.is_first_turn == (old @budget.is_first_turn and shell.run never called)
+    invariant @budget.is_first_command == (old @budget.is_first_command and shell.run never called)
 
     if tasks.is_canceled() { break }
 
@@ -234,7 +234,7 @@ fn Shift.attempt(edit self, next: Candidate) -> Attempt {
   for other in next.job.after { @state.sync_progress(other.name) }
 
   record = @save_start(next.job, held, found) else return :passed_over
-  @budget.is_first_turn = false
+  @budget.is_first_command = false
   :ran(period, run_and_record(next.job, period, held, record))
 }
 

@@ -4,7 +4,7 @@ import ./jobs { Job }
 import ./restart
 import ./schedule { Period }
 import ./store { Claim }
-import ./wording
+import ./timestamp
 
 // How long a command has to clean up, between SIGTERM and SIGKILL.
 const grace = 2s
@@ -22,6 +22,9 @@ pub fn run(job: Job, period: Period, held: Claim) -> Ending {
   options = exec.Start {
     output: :file(held.log_file(), :truncate),
     error: :same_as_output,
+    // `exec.Start` calls a folder invalid if data names it, as the job's name does here, unless
+    // it's trusted like this. The technician wrote that name, and `try_claim` has already refused a
+    // link that leads out of the jobs' folders.
     folder: held.work_folder().any_links(),
     // A tree keeps its copy of the lock until its last process is gone. So if this caller is
     // killed, the next one can't start the job beside what's left of this run.
@@ -33,8 +36,8 @@ pub fn run(job: Job, period: Period, held: Claim) -> Ending {
     settings: [exec.unset(restart.marker)],
     env: [
       exec.Variable { name: "CHORE_NAME", value: job.name },
-      exec.Variable { name: "CHORE_START", value: wording.moment(period.start) },
-      exec.Variable { name: "CHORE_END", value: wording.moment(period.end) },
+      exec.Variable { name: "CHORE_START", value: timestamp.exact(period.start) },
+      exec.Variable { name: "CHORE_END", value: timestamp.exact(period.end) },
     ],
   }
 

@@ -6,26 +6,26 @@ import system
 import ./jobs { Job }
 import ./schedule { Period, end_of_time }
 import ./store { Claim, Store }
+import ./timestamp
 import ./trust { Allowance, Finding }
-import ./wording
 
-pub data ClockInDoubt { finding: Finding }
+pub data ClockNeedsAttention { finding: Finding }
 
 // The saved progress may show the skip, but a power cut could undo it.
 pub data HalfSaved { cause: io.Error }
 
-pub type Refusal =
+pub type NotSkipped =
   | in_use
   | nothing_owed
   | wrong_start(Moment)  // The oldest period that's owed starts here instead.
 
-pub Refusal is Shown {
+pub NotSkipped is Shown {
   fn text(self) -> LogLine {
     match self {
       :in_use => "another caller is working on the job"
       :nothing_owed => "the job owes no period"
       :wrong_start(oldest) => {
-        exact = system.unquoted_line(wording.moment(oldest))
+        exact = system.unquoted_line(timestamp.exact(oldest))
         "only the oldest owed period can be given up, and that starts at {exact}"
       }
     }
@@ -75,13 +75,13 @@ pub fn give_up(state: Store, job: Job, start: Moment, allowance: Allowance) -> P
 
   // This comes first, so that no caller is kept from the job during a wait for the clock's lock.
   finding = state.check_clock(allowance)
-  seen = finding.judgment else fail ClockInDoubt { finding }
-  if finding.needs_attention() { fail ClockInDoubt { finding } }
+  seen = finding.judgment else fail ClockNeedsAttention { finding }
+  if finding.needs_attention() { fail ClockNeedsAttention { finding } }
 
-  held = state.try_claim(job.name) else fail Refusal.in_use
+  held = state.try_claim(job.name) else fail NotSkipped.in_use
   found = state.progress_of(job.name)
-  period = job.schedule.oldest_owed(found.done_until, seen.clock) else fail Refusal.nothing_owed
-  if period.start != start { fail Refusal.wrong_start(period.start) }
+  period = job.schedule.oldest_owed(found.done_until, seen.clock) else fail NotSkipped.nothing_owed
+  if period.start != start { fail NotSkipped.wrong_start(period.start) }
 
   var record = copy found
   record.complete(period)

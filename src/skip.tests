@@ -20,12 +20,12 @@ fn last_row() -> Text {
   run_command("report").stdout.lines().last_items(1)[0].words().list().join(" ")
 }
 
-fn refused(why: Str) -> CommandResult {
+fn not_skipped(why: Str) -> CommandResult {
   CommandResult { exit_code: 1, stderr: "chores: summary: not skipped: {why}\n" }
 }
 
 fn oldest_is(start: Str) -> CommandResult {
-  refused("only the oldest owed period can be given up, and that starts at {start}")
+  not_skipped("only the oldest owed period can be given up, and that starts at {start}")
 }
 
 test "a skip starts nothing, releases those that wait, and lets the job go on" {
@@ -71,7 +71,7 @@ test "the period and its attempts leave the report, and the turn and the log sta
   })
 }
 
-test "any time but the start of the oldest owed period is refused" {
+test "nothing is skipped for any time but the start of the oldest owed period" {
   on_station([hourly("summary", each("catch_up", "run_once"))], () => {
     at = each("05:00:00", "06:00:00.000001", "06:30:00", "07:00:00", "08:00:00", "09:00:00")
     expect run_command("skip summary 2027-03-01T{at}Z") == oldest_is("2027-03-01T06:00:00Z")
@@ -90,13 +90,13 @@ test "a skip that's repeated gives up no second period" {
 
 test "a period can't be skipped until it has ended" {
   on_station([Entry { ..summary(), period: "3h1m" }], () => {
-    expect run_command(skip_first) == refused("the job owes no period")
+    expect run_command(skip_first) == not_skipped("the job owes no period")
     wait(1m)
     expect run_command(skip_first).exit_code == 0
   })
 }
 
-test "a refusal gives a start exactly, so that it can be copied" {
+test "a skip of the wrong period gives the right start exactly, so that it can be copied" {
   on_station([Entry { ..summary(), from: "2027-03-01T06:00:00.125Z" }], () => {
     expect run_command(skip_first) == oldest_is("2027-03-01T06:00:00.125Z")
     expect run_command("skip summary 2027-03-01T06:00:00.125Z").exit_code == 0
@@ -107,7 +107,7 @@ test "a job that's running isn't skipped, and its command goes on" {
   on_station([summary()], () => {
     caller = start_command("run --for 15s")
     wait(1s)
-    expect run_command(skip_first) == refused("another caller is working on the job")
+    expect run_command(skip_first) == not_skipped("another caller is working on the job")
     expect caller.wait_for_exit(1m) == 0 and caller.stdout().starts_with("summary: done")
   })
 }

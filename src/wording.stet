@@ -1,19 +1,10 @@
-// Writes times, and the state of the clock, for people to read.
-import time
+// Writes periods, lengths of time and the state of the clock, for people to read.
 import ./schedule { Period }
+import ./timestamp
 import ./trust { Finding }
 
-// Writes a time exactly, so that it can be given back to `skip`.
-pub fn moment(at: Moment) -> Text {
-  // A Timestamp leaves out a fraction of zero, but has only the years 0 to 9999.
-  stamp = time.Timestamp.of(at)
-  if stamp.moment() == at { stamp.text() } else { "{at}" }
-}
-
-expect moment(Moment.from_ms(61_500)) == "1970-01-01T00:01:01.5Z"
-
 // The clock's own messages keep to whole seconds.
-pub fn clock_time(at: Moment) -> Text { moment(at.round_down(1s)) }
+pub fn clock_time(at: Moment) -> Text { timestamp.exact(at.round_down(1s)) }
 
 expect clock_time(Moment.from_ms(61_999)) == "1970-01-01T00:01:01Z"
 
@@ -31,7 +22,9 @@ pub fn total(length: Duration, count: Int) -> Text {
 expect total(49h + 5s, 1) == "2d1h5s"
 expect total(1.5s, 3) == "4s"
 
-pub fn period(span: Period) -> Text { "{moment(span.start)} to {moment(span.end)}" }
+pub fn period(span: Period) -> Text {
+  "{timestamp.exact(span.start)} to {timestamp.exact(span.end)}"
+}
 
 pub fn clock(finding: Finding) -> Text {
   if not finding.needs_attention() { return verdict(finding) }
